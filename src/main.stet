@@ -1,0 +1,32 @@
+// TOKENS=NAME:TOKEN,… beams --listen HOST:PORT
+//
+// Plans each flight's handovers between satellite beams. README.md describes the protocol.
+
+import cli
+import net
+import tasks
+import server/config
+import server/listener
+import ./ledger { Bookings, Ledger }
+import ./talk
+
+data Options is cli.Cli {
+  listen: net.Address,  // where calls connect
+}
+
+// The exit code is 2 for a bad setting, and 1 for any other failure.
+fn main() {
+  Options { listen: address } = cli.read<Options>("beams")
+  tokens = config.tokens_from_env("TOKENS")
+  with Bookings = Ledger.new() {
+    has_listened = listener.serve(
+      address.host,
+      address.port,
+      talk.options,
+      port => Console.line("listening on {address.line_with_port(port)}"),
+      connection => talk.handle_connection(edit connection, tokens),
+      talk.send_goodbye,
+    )
+    if not has_listened { tasks.quit(1) }
+  }
+}
