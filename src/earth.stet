@@ -1,0 +1,36 @@
+// Places on the Earth, which is taken to be a sphere.
+import vectors { Vec3 }
+
+const radius_km = 6371.0
+
+pub type Latitude = F64 where -90.0 <= it <= 90.0, "must be -90 to 90"
+pub type Longitude = F64 where -180.0 <= it <= 180.0, "must be -180 to 180"
+
+// A unit vector from the Earth's center, so the poles and the date line are nothing special.
+pub type Point { vector: Vec3<F64> }
+
+pub fn Point.at(latitude: Latitude, longitude: Longitude) -> Point {
+  north = latitude.to_radians()
+  east = longitude.to_radians()
+  Point {
+    vector: Vec3 { x: north.cos() * east.cos(), y: north.cos() * east.sin(), z: north.sin() },
+  }
+}
+
+fn Point.angle_to(self, other: Point) -> F64 {
+  @vector.cross(other.vector).length().atan2(@vector.dot(other.vector))
+}
+
+pub fn Point.km_to(self, other: Point) -> F64 { @angle_to(other) * radius_km }
+
+// The direction in which the great circle to `other` sets out, or none if they're the same place.
+fn Point.heading(self, other: Point) -> Vec3<F64>? {
+  @vector.cross(other.vector).cross(@vector).normalize()
+}
+
+// Returns the place that's `fraction` of the way along the great circle to `other`.
+pub fn Point.toward(self, other: Point, fraction: F64) -> Point {
+  heading = @heading(other) else return self
+  angle = @angle_to(other) * fraction
+  Point { vector: @vector.scale(angle.cos()) + heading.scale(angle.sin()) }
+}

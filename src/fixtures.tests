@@ -1,0 +1,22 @@
+// Helpers that several modules' tests share. Most tests fly along the equator, where a degree of
+// longitude is 111.2 km.
+import ./earth { Point }
+import ./route { Route, Waypoint }
+
+// The time that's this many minutes after the start of minute 0.
+pub fn at(minute: F64) -> Moment {
+  Moment.epoch() + Duration.from_ms((minute * 60_000.0).round().to_int() else panic("not a time"))
+}
+
+pub fn waypoint(minute: F64, longitude: F64, latitude: F64 = 0.0) -> Waypoint {
+  Waypoint { time: at(minute), point: Point.at(latitude, longitude) }
+}
+
+// Each stop is a minute and a longitude.
+pub fn along_equator(stops: [(F64, F64)]) -> Route {
+  Route.new(stops.map(((minute, longitude)) => waypoint(minute, longitude)))
+}
+
+pub fn is_at(point: Point, longitude: F64, latitude: F64 = 0.0) -> Bool {
+  point.km_to(Point.at(latitude, longitude)) < 0.01
+}
