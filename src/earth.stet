@@ -34,3 +34,21 @@ pub fn Point.toward(self, other: Point, fraction: F64) -> Point {
   angle = @angle_to(other) * fraction
   Point { vector: @vector.scale(angle.cos()) + heading.scale(angle.sin()) }
 }
+
+// A circle this small is less than a hemisphere. So it holds the whole of the great circle between
+// any two places that it holds, which is what lets a path be judged by its corners.
+pub type RadiusKm = F64 where 1.0 <= it <= 10_000.0, "must be 1 to 10000"
+
+// `chord_squared` is the square of the straight distance from the center to the edge.
+pub type Circle { pub readonly center: Point, chord_squared: F64 }
+
+pub fn Circle.new(center: Point, radius: RadiusKm) -> Circle {
+  Circle { center, chord_squared: (2.0 * (radius / radius_km / 2.0).sin()).powi(2) }
+}
+
+// Returns 0 at the center, 1 on the edge, and more than 1 outside.
+pub fn Circle.off_center(self, point: Point) -> F64 {
+  (point.vector - @center.vector).length_squared() / @chord_squared
+}
+
+pub fn Circle.holds(self, point: Point) -> Bool { @off_center(point) <= 1.0 }

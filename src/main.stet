@@ -1,4 +1,4 @@
-// TOKENS=NAME:TOKEN,… beams --listen HOST:PORT
+// TOKENS=NAME:TOKEN,… beams --listen HOST:PORT --beams FILE
 //
 // Plans each flight's handovers between satellite beams. README.md describes the protocol.
 
@@ -8,15 +8,19 @@ import tasks
 import server/config
 import server/listener
 import ./ledger { Bookings, Ledger }
+import ./network { Network }
 import ./talk
 
 data Options is cli.Cli {
   listen: net.Address,  // where calls connect
+  beams: cli.File,      // the JSON file that lists the beams
 }
 
 // The exit code is 2 for a bad setting, and 1 for any other failure.
 fn main() {
-  Options { listen: address } = cli.read<Options>("beams")
+  Options { listen: address, beams: file } = cli.read<Options>("beams")
+  network = Network.load(file.path())
+  Log.line("loaded {network.beams.size} beams")
   tokens = config.tokens_from_env("TOKENS")
   with Bookings = Ledger.new() {
     has_listened = listener.serve(

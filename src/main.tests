@@ -5,8 +5,22 @@ import server/scenarios { checkpoint, close, send_sigterm, wait, write_bytes }
 
 const token = "0123456789abcdef0123"
 
+// Along the equator, west covers longitudes -4.5 to 4.5, middle 2.5 to 11.5, and east 9.5 to 18.5.
+const three_beams = `
+  {"handover_minutes": 2, "beams": [
+    {"name": "west",   "lat": 0, "lon": 0,  "radius_km": 500, "capacity": 10},
+    {"name": "middle", "lat": 0, "lon": 7,  "radius_km": 500, "capacity": 6},
+    {"name": "east",   "lat": 0, "lon": 14, "radius_km": 500, "capacity": 10}
+  ]}
+  `
+
 fn with_server(scenario: fn()) {
-  scenarios.run(main, settings: ["--listen", "127.0.0.1:8090", "TOKENS=ops:{token}"], scenario)
+  scenarios.run(
+    main,
+    settings: ["--listen", "127.0.0.1:8090", "--beams", "beams.json", "TOKENS=ops:{token}"],
+    files: [("beams.json", three_beams)],
+    scenario,
+  )
 }
 
 // Puts each reply in a few words.
