@@ -1,0 +1,73 @@
+// What one flight holds in each minute, and how much of that a revision may change.
+import ./minutes { Minute }
+import ./network { BeamId }
+
+pub type Demand = Int where 1 <= it <= 1_000_000_000
+
+// One minute of a plan. In a handover, the flight holds its demand in both beams.
+pub type Slot = idle | on(BeamId) | handover(from: BeamId, to: BeamId)
+
+pub fn Slot.holds(self, beam: BeamId) -> Bool {
+  match self {
+    :idle => false
+    :on(held) => beam == held
+    :handover(from, to) => beam == from or beam == to
+  }
+}
+
+// The beam that the flight is on once this minute's slot, or its whole handover, is over.
+pub fn Slot.ends_on(self) -> BeamId? {
+  match self {
+    :idle => none
+    :on(beam) | :handover(_, beam) => beam
+  }
+}
+
+// `slots` has one item for each minute from `start`, and the flight is idle in all other minutes.
+pub data Booking { demand: Demand, start: Minute, slots: List<Slot> = [] }
+
+pub fn Booking.end(self) -> Int { @start + @slots.size }
+
+pub fn Booking.slot_at(self, minute: Int) -> Slot {
+  if @start <= minute < @end() { @slots[minute - @start] } else { :idle }
+}
+
+// The units of a beam that this booking holds in a minute.
+pub fn Booking.units(self, beam: BeamId, minute: Int) -> Int {
+  if @slot_at(minute).holds(beam) { @demand } else { 0 }
+}
+
+// A minute is settled if it has begun, or if it's part of the handover that's under way.
+pub spec fn Booking.is_settled(self, minute: Int, now: Minute) -> Bool {
+  minute <= now
+    or (@slot_at(now) is :handover(_, _)
+      and every between in now..=minute { @slot_at(between) == @slot_at(now) })
+}
+
+// Returns the first minute that a revision may change.
+pub fn Booking.first_open(self, now: Minute) -> Int {
+  claim result > now and result >= @start
+  claim result <= max(now + 1, @end())
+  claim every minute: Int {
+    if @is_settled(minute, now) { minute < result }
+  }
+
+  current = @slot_at(now)
+  var open = max(now + 1, @start)
+  while current is :handover(_, _) and @slot_at(open) == current { open += 1 }
+  open
+}
+
+// Returns this booking with `rest` in place of all its slots from `first_open` on.
+pub fn Booking.revised(self, now: Minute, rest: [Slot]) -> Booking {
+  claim result.demand == @demand and result.start == @start
+  claim every minute: Int {
+    if @is_settled(minute, now) { result.slot_at(minute) == @slot_at(minute) }
+  }
+
+  claim every i, slot in rest { result.slot_at(@first_open(now) + i) == slot }
+  claim result.end() == @first_open(now) + rest.size
+
+  settled = List.filled_by(@first_open(now) - @start, i => @slot_at(@start + i))
+  Booking { ..self, slots: settled + rest }
+}

@@ -1,0 +1,35 @@
+// On beam 0 in minute 10, then one handover in minutes 11 and 12, and another in 13 and 14.
+fn two_handovers() -> Booking {
+  slots: List<Slot> = [
+    :on(0),
+    :handover(0, 1),
+    :handover(0, 1),
+    :handover(1, 2),
+    :handover(1, 2),
+    :on(2),
+  ]
+  Booking { demand: 3, start: 10, slots }
+}
+
+test "a handover holds the demand in both beams" {
+  booking = two_handovers()
+  expect [0, 1, 2].map(beam => booking.units(u16(beam), 11)) == [3, 3, 0]
+  expect booking.units(0, 9) == 0 and booking.units(2, 16) == 0
+}
+
+test "a handover is settled once it has begun, and the one straight after it isn't" {
+  booking = two_handovers()
+  expect [9, 10, 11, 12, 13, 14, 15].map(now => booking.first_open(now))
+    == [10, 11, 13, 13, 15, 15, 16]
+}
+
+test "a revision replaces only what isn't settled" {
+  expect two_handovers().revised(10, []).slots == [:on(0)]
+  expect two_handovers().revised(11, [:on(1)]).slots
+    == [:on(0), :handover(0, 1), :handover(0, 1), :on(1)]
+}
+
+test "a revision after the booking's end leaves the minutes between idle" {
+  booking = Booking { demand: 1, start: 10, slots: [:on(0)] }
+  expect booking.revised(12, [:on(1)]).slots == [:on(0), :idle, :idle, :on(1)]
+}
