@@ -2,7 +2,7 @@
 import ./minutes { Minute }
 import ./network { BeamId }
 
-pub type Demand = Int where 1 <= it <= 1_000_000_000
+pub type Demand = Int where 1 <= it <= network.max_units
 
 // One minute of a plan. In a handover, the flight holds its demand in both beams.
 pub type Slot = idle | on(BeamId) | handover(from: BeamId, to: BeamId)
@@ -63,6 +63,10 @@ pub fn Booking.revised(self, now: Minute, rest: [Slot]) -> Booking {
   claim result.demand == @demand and result.start == @start
   claim every minute: Int {
     if @is_settled(minute, now) { result.slot_at(minute) == @slot_at(minute) }
+  }
+
+  claim every minute: Int {
+    if minute < @first_open(now) { result.slot_at(minute) == @slot_at(minute) }
   }
 
   claim every i, slot in rest { result.slot_at(@first_open(now) + i) == slot }

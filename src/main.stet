@@ -22,7 +22,7 @@ fn main() {
   network = Network.load(file.path())
   Log.line("loaded {network.beams.size} beams")
   tokens = config.tokens_from_env("TOKENS")
-  with Bookings = Ledger.new() {
+  with Bookings = Ledger.new(network.beams.map(beam => beam.capacity)) {
     has_listened = listener.serve(
       address.host,
       address.port,

@@ -47,7 +47,12 @@ fn send_last(connection: Str, line: Str) -> List<Text> {
 fn receive(connection: Str) -> List<Text> { summarize(write_bytes(connection, "", 1s).bytes()) }
 
 fn open(flight: Str) -> Text {
-  json.object().put("type", "open").put("token", token).put("flight", flight).finish()
+  json.object()
+    .put("type", "open")
+    .put("token", token)
+    .put("flight", flight)
+    .put("demand", 1)
+    .finish()
 }
 
 const end = `{"type":"end"}`

@@ -13,7 +13,9 @@ const max_overlap = 100
 // A beam's position in the file.
 pub type BeamId = u16
 
-pub type Capacity = Int where 0 <= it <= 1_000_000_000
+pub const max_units = 1_000_000_000
+
+pub type Capacity = Int where 0 <= it <= max_units
 pub type HandoverMinutes = Int where 1 <= it <= 10
 
 data BeamFile is Json { handover_minutes: HandoverMinutes = 2, beams: List<BeamEntry> }

@@ -1,5 +1,6 @@
 // The messages of a call. Each is a JSON object on a line of its own, and "type" says which it is.
 import json { Json }
+import ./booking { Demand }
 
 pub type FlightName = Text
   where 1 <= it.size <= 64 and it.bytes.all(byte => byte is '!'..='~'),
@@ -8,7 +9,7 @@ pub type FlightName = Text
 pub type Request = open(Open) | end
 pub Request is Json { tag = :member("type") }
 
-pub data Open { token: Text, flight: FlightName }
+pub data Open { token: Text, flight: FlightName, demand: Demand }
 
 pub type Reply = opened | ended | error(Refusal)
 pub Reply is Json { tag = :member("type") }

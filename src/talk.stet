@@ -5,6 +5,7 @@ import server/auth_throttle
 import server/config
 import server/listener
 import ./ledger { Bookings }
+import ./minutes
 import ./protocol { Refusal, Reply }
 
 const max_line_size = 256 << 10
@@ -30,7 +31,7 @@ fn run_call(edit connection: listener.Connection, tokens: config.Tokens) -> Repl
     else fail Refusal { code: :not_open, message: "a call has to begin with open" }
   check_token(connection.socket, open.token, tokens)
 
-  if not Bookings.open(open.flight) {
+  if not Bookings.open(open.flight, open.demand, minutes.containing(Clock.now()) + 1) {
     fail Refusal { code: :flight_in_use, message: "another call has this flight open" }
   }
 
