@@ -28,7 +28,7 @@ fn main() {
       address.port,
       talk.options,
       port => Console.line("listening on {address.line_with_port(port)}"),
-      connection => talk.handle_connection(edit connection, tokens),
+      connection => talk.handle_connection(edit connection, network, tokens),
       talk.send_goodbye,
     )
     if not has_listened { tasks.quit(1) }

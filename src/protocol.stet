@@ -1,6 +1,11 @@
 // The messages of a call. Each is a JSON object on a line of its own, and "type" says which it is.
 import json { Json }
-import ./booking { Demand }
+import time { Timestamp }
+import ./booking { Booking, Demand }
+import ./earth { Point }
+import ./minutes
+import ./network { Network }
+import ./route
 
 pub type FlightName = Text
   where 1 <= it.size <= 64 and it.bytes.all(byte => byte is '!'..='~'),
@@ -9,14 +14,25 @@ pub type FlightName = Text
 pub type Request = open(Open) | end
 pub Request is Json { tag = :member("type") }
 
-pub data Open { token: Text, flight: FlightName, demand: Demand }
+pub data Open { token: Text, flight: FlightName, demand: Demand, route: List<Waypoint> }
+pub data Waypoint { time: Moment, lat: earth.Latitude, lon: earth.Longitude }
 
-pub type Reply = opened | ended | error(Refusal)
+pub fn Waypoint.on_earth(self) -> route.Waypoint {
+  route.Waypoint { time: @time, point: Point.at(@lat, @lon) }
+}
+
+pub type Reply = plan(Plan) | ended | error(Refusal)
 pub Reply is Json { tag = :member("type") }
+
+pub data Plan { steps: List<Step> }
+
+// A stretch on one beam, or if `handover_to` is given, a handover from that beam to another.
+pub data Step { from: Timestamp, until: Timestamp, beam: Text, handover_to: Text? = none }
 
 pub type Code =
   | bad_message
   | bad_token
+  | bad_route
   | not_open
   | already_open
   | flight_in_use
@@ -33,3 +49,26 @@ pub fn parse(line: [u8]) -> Request {
 }
 
 pub fn Reply.line(self) -> Text { json.encode(self) + "\n" }
+
+pub fn plan_of(network: Network, booking: Booking) -> Plan {
+  var steps = List<Step>(), minute: Int = booking.start
+  for run in booking.slots.chunks_by(slot => slot) {
+    from = timestamp(minute)
+    minute += run.size
+    until = timestamp(minute)
+    match run[0] {
+      :idle => {}
+      :on(beam) => steps.push(Step { from, until, beam: network.beams[beam].name })
+      :handover(beam, to) => steps.push(Step {
+        from,
+        until,
+        beam: network.beams[beam].name,
+        handover_to: network.beams[to].name,
+      })
+    }
+  }
+
+  Plan { steps }
+}
+
+fn timestamp(minute: Int) -> Timestamp { Timestamp.of(minutes.start_of(minute)) }

@@ -1,12 +1,12 @@
 // Handles one call, which is one connection: it opens a flight, and lasts until the flight's end.
 import net
-import tasks
 import server/auth_throttle
 import server/config
 import server/listener
-import ./ledger { Bookings }
-import ./minutes
+import ./flight { Flight, Rejection }
+import ./network { Network }
 import ./protocol { Refusal, Reply }
+import ./route { BadRoute, Route }
 
 const max_line_size = 256 << 10
 
@@ -17,26 +17,23 @@ pub const options: listener.Options = listener.Options {
   files_per_connection: 0,
 }
 
-// However a call ends, even in a panic, its Seat is dropped, and that takes it out of the ledger.
-unique type Seat { flight: Text } cleanup Bookings.close(flight)
-
-pub fn handle_connection(edit connection: listener.Connection, tokens: config.Tokens) {
-  last = run_call(edit connection, tokens) catch Refusal(refusal) { Reply.error(refusal) }
+pub fn handle_connection(
+  edit connection: listener.Connection,
+  network: Network,
+  tokens: config.Tokens,
+) {
+  last = run_call(edit connection, network, tokens) catch Refusal(refusal) { Reply.error(refusal) }
   connection.send(last.line())
 }
 
 // Returns the call's last reply, which is sent once the flight has left the ledger.
-fn run_call(edit connection: listener.Connection, tokens: config.Tokens) -> Reply {
-  :open(open) = read_request(edit connection)
-    else fail Refusal { code: :not_open, message: "a call has to begin with open" }
-  check_token(connection.socket, open.token, tokens)
-
-  if not Bookings.open(open.flight, open.demand, minutes.containing(Clock.now()) + 1) {
-    fail Refusal { code: :flight_in_use, message: "another call has this flight open" }
-  }
-
-  _seat = Seat { flight: open.flight }
-  connection.send(Reply.opened.line())
+fn run_call(
+  edit connection: listener.Connection,
+  network: Network,
+  tokens: config.Tokens,
+) -> Reply {
+  flight = open_flight(edit connection, network, tokens)
+  connection.send(Reply.plan(protocol.plan_of(network, flight.booking())).line())
 
   connection.idle_timeout = forever  // A call may be silent for hours. Keepalive drops a dead one.
   loop {
@@ -46,6 +43,38 @@ fn run_call(edit connection: listener.Connection, tokens: config.Tokens) -> Repl
     }
 
     connection.send(reply.line())
+  }
+}
+
+fn open_flight(
+  edit connection: listener.Connection,
+  network: Network,
+  tokens: config.Tokens,
+) -> Flight {
+  :open(open) = read_request(edit connection)
+    else fail Refusal { code: :not_open, message: "a call has to begin with open" }
+  check_token(connection.socket, open.token, tokens)
+
+  or_refuse(() => {
+    route = Route.new(open.route.map(waypoint => waypoint.on_earth()))
+    Flight.open(network, open.flight, open.demand, route, Clock.now())
+  })
+}
+
+// Turns the failures of `work` into the protocol's refusals.
+fn or_refuse<T>(work: fn() -> T fails BadRoute | Rejection) -> T {
+  work() catch e {
+    fail match e {
+      BadRoute(bad) => Refusal { code: :bad_route, message: bad.message }
+      Rejection(:in_use) => Refusal {
+        code: :flight_in_use,
+        message: "another call has this flight",
+      }
+      Rejection(:too_far_ahead) => Refusal {
+        code: :bad_route,
+        message: "a flight has to arrive within {flight.horizon} of its call's opening",
+      }
+    }
   }
 }
 
