@@ -1,6 +1,7 @@
 // Helpers that several modules' tests share. Most tests fly along the equator, where a degree of
 // longitude is 111.2 km.
-import ./earth { Point }
+import ./earth { Circle, Point }
+import ./network { Beam, Network }
 import ./route { Route, Waypoint }
 
 // The time that's this many minutes after the start of minute 0.
@@ -15,6 +16,17 @@ pub fn waypoint(minute: F64, longitude: F64, latitude: F64 = 0.0) -> Waypoint {
 // Each stop is a minute and a longitude.
 pub fn along_equator(stops: [(F64, F64)]) -> Route {
   Route.new(stops.map(((minute, longitude)) => waypoint(minute, longitude)))
+}
+
+// A beam at each longitude, reaching just under 4.5 degrees each way. A handover takes two minutes.
+pub fn equator_beams(longitudes: [F64], capacity: Int) -> Network {
+  beams = longitudes.map(longitude => Beam {
+    name: "{longitude}",
+    footprint: Circle.new(Point.at(0.0, longitude), 500.0),
+    capacity,
+  })
+
+  Network { beams, handover_minutes: 2 }
 }
 
 pub fn is_at(point: Point, longitude: F64, latitude: F64 = 0.0) -> Bool {

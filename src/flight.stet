@@ -4,6 +4,7 @@ import ./booking { Booking, Demand, Slot }
 import ./ledger { Bookings }
 import ./minutes { Minute }
 import ./network { Cover, Network }
+import ./outages { Outage }
 import ./planner
 import ./route { Route }
 
@@ -31,6 +32,16 @@ pub fn Flight.open(
 
 pub fn Flight.booking(self) -> Booking {
   Bookings.booking(@name) else panic("a Flight is in the ledger")
+}
+
+pub fn Flight.outages(self, network: Network) -> List<Outage> {
+  outages.find(
+    network,
+    @route,
+    @booking(),
+    @minute(),
+    (beam, minute) => Bookings.has_room(@name, beam, minute),
+  )
 }
 
 fn Flight.minute(self) -> Minute { minutes.containing(@now) }

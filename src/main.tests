@@ -35,13 +35,20 @@ fn summarize_step(step: json.Node) -> Text {
   "{span(step)} {step.at("beam").text()}{target}"
 }
 
-// Puts the replies in a few words, with an item for each step of a plan.
+fn summarize_warning(warning: json.Node) -> Text {
+  "lost {span(warning)} {warning.at("causes").decode<List<Text>>().join(" ")}"
+}
+
+// Puts the replies in a few words, with an item for each step and warning of a plan.
 fn summarize(bytes: [u8]) -> List<Text> {
   var items = List<Text>()
   for line in bytes.utf8_lossy().lines() {
     reply = json.parse(line)
     match reply.at("type").text() {
-      "plan" => for step in reply.at("steps").items() { items.push(summarize_step(step)) }
+      "plan" => {
+        for step in reply.at("steps").items() { items.push(summarize_step(step)) }
+        for warning in reply.at("warnings").items() { items.push(summarize_warning(warning)) }
+      }
       "error" => items.push("error {reply.at("code").text()}")
       other => items.push(other)
     }
@@ -90,7 +97,11 @@ const eastbound_plan: List<Text> = [
 ]
 
 // What's left for that flight when middle is full.
-const plan_without_middle: List<Text> = ["09:10-09:31 west", "09:58-10:20 east"]
+const plan_without_middle: List<Text> = [
+  "09:10-09:31 west",
+  "09:58-10:20 east",
+  "lost 09:31-09:58 no_capacity",
+]
 
 const end = `{"type":"end"}`
 

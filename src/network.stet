@@ -33,6 +33,10 @@ data BeamEntry {
 pub data Beam { name: Text, footprint: Circle, capacity: Capacity }
 pub data Network { beams: List<Beam>, handover_minutes: HandoverMinutes }
 
+pub fn Beam.holds_all(self, corners: [Point]) -> Bool {
+  corners.all(corner => @footprint.holds(corner))
+}
+
 pub fn Network.load(file: Path) -> Network { from_file(settings.json_file<BeamFile>(file)) }
 
 fn from_file(file: BeamFile) -> Network {
@@ -66,7 +70,7 @@ pub fn Network.covers(self, route: Route, minute: Int) -> List<Cover> {
   corners = route.corners(minute)
   var covers = List<Cover>()
   for id, beam in @beams {
-    if not corners.all(corner => beam.footprint.holds(corner)) { continue }
+    if not beam.holds_all(corners) { continue }
     var farthest = 0.0
     for corner in corners { farthest = max(farthest, beam.footprint.off_center(corner)) }
     thousandths = (farthest * 1000.0).round().to_int(0, 1000) else panic("a corner is outside")

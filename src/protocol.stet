@@ -5,6 +5,7 @@ import ./booking { Booking, Demand }
 import ./earth { Point }
 import ./minutes
 import ./network { Network }
+import ./outages { Cause, Outage }
 import ./route
 
 pub type FlightName = Text
@@ -24,10 +25,13 @@ pub fn Waypoint.on_earth(self) -> route.Waypoint {
 pub type Reply = plan(Plan) | ended | error(Refusal)
 pub Reply is Json { tag = :member("type") }
 
-pub data Plan { steps: List<Step> }
+pub data Plan { steps: List<Step>, warnings: List<Warning> }
 
 // A stretch on one beam, or if `handover_to` is given, a handover from that beam to another.
 pub data Step { from: Timestamp, until: Timestamp, beam: Text, handover_to: Text? = none }
+
+// A time in which the passengers will have no service.
+pub data Warning { from: Timestamp, until: Timestamp, causes: List<Cause> }
 
 pub type Code =
   | bad_message
@@ -50,7 +54,17 @@ pub fn parse(line: [u8]) -> Request {
 
 pub fn Reply.line(self) -> Text { json.encode(self) + "\n" }
 
-pub fn plan_of(network: Network, booking: Booking) -> Plan {
+pub fn plan_of(network: Network, booking: Booking, outages: [Outage]) -> Plan {
+  warnings = outages.map(outage => Warning {
+    from: timestamp(outage.from),
+    until: timestamp(outage.until),
+    causes: outage.causes,
+  })
+
+  Plan { steps: steps_of(network, booking), warnings }
+}
+
+fn steps_of(network: Network, booking: Booking) -> List<Step> {
   var steps = List<Step>(), minute: Int = booking.start
   for run in booking.slots.chunks_by(slot => slot) {
     from = timestamp(minute)
@@ -68,7 +82,7 @@ pub fn plan_of(network: Network, booking: Booking) -> Plan {
     }
   }
 
-  Plan { steps }
+  steps
 }
 
 fn timestamp(minute: Int) -> Timestamp { Timestamp.of(minutes.start_of(minute)) }

@@ -33,7 +33,7 @@ fn run_call(
   tokens: config.Tokens,
 ) -> Reply {
   flight = open_flight(edit connection, network, tokens)
-  connection.send(Reply.plan(protocol.plan_of(network, flight.booking())).line())
+  connection.send(plan_reply(network, flight).line())
 
   connection.idle_timeout = forever  // A call may be silent for hours. Keepalive drops a dead one.
   loop {
@@ -44,6 +44,10 @@ fn run_call(
 
     connection.send(reply.line())
   }
+}
+
+fn plan_reply(network: Network, flight: Flight) -> Reply {
+  :plan(protocol.plan_of(network, flight.booking(), flight.outages(network)))
 }
 
 fn open_flight(
