@@ -1,20 +1,28 @@
 // One flight, for as long as its call lasts. Nothing here waits, so no other call can book anything
 // between the making of a plan and its entry in the ledger.
 import ./booking { Booking, Demand, Slot }
+import ./course { Course }
 import ./ledger { Bookings }
 import ./minutes { Minute }
 import ./network { Cover, Network }
 import ./outages { Outage }
 import ./planner
-import ./route { Route }
+import ./route { Route, Waypoint }
 
 // A flight has to arrive within this time of its call's opening, which bounds its booking.
-pub const horizon = 72h
+pub const horizon_minutes = 72 * 60
 
 pub type Rejection = in_use | too_far_ahead
 
 // However a call ends, even in a panic, its Flight is dropped, and that frees its capacity.
-pub unique type Flight { name: Text, route: Route, now: Moment } cleanup Bookings.close(name)
+pub unique type Flight {
+  name: Text,
+  course: Course,
+  latest_arrival: Moment,
+  now: Moment,  // This never goes back, so setting the clock back can't reopen the past.
+} cleanup Bookings.close(name)
+
+pub type News = delay(Duration) | diversion(List<Waypoint>)
 
 pub fn Flight.open(
   network: Network,
@@ -23,11 +31,25 @@ pub fn Flight.open(
   take route: Route,
   now: Moment,
 ) -> Flight {
-  if route.arrival() > now + horizon { fail Rejection.too_far_ahead }
+  latest_arrival = now + 1m * horizon_minutes
+  if route.arrival() > latest_arrival { fail Rejection.too_far_ahead }
   if not Bookings.open(name, demand, minutes.containing(now) + 1) { fail Rejection.in_use }
-  flight = Flight { name, route, now }
+  flight = Flight { name, course: Course.new(route), latest_arrival, now }
   flight.replan(network)
   flight
+}
+
+// Plans the rest of the flight again. If this fails, the course and the plan stay as they were.
+pub fn Flight.revise(edit self, network: Network, news: News, clock: Moment) {
+  @now = max(@now, clock)
+  course = match news {
+    :delay(delay) => @course.delayed(delay, @now)
+    :diversion(waypoints) => @course.diverted(waypoints, @now)
+  }
+
+  if course.expected.arrival() > @latest_arrival { fail Rejection.too_far_ahead }
+  @course = course
+  @replan(network)
 }
 
 pub fn Flight.booking(self) -> Booking {
@@ -37,7 +59,7 @@ pub fn Flight.booking(self) -> Booking {
 pub fn Flight.outages(self, network: Network) -> List<Outage> {
   outages.find(
     network,
-    @route,
+    @course.expected,
     @booking(),
     @minute(),
     (beam, minute) => Bookings.has_room(@name, beam, minute),
@@ -55,12 +77,16 @@ fn Flight.best_rest(self, network: Network) -> List<Slot> {
   booking = @booking()
   first = booking.first_open(@minute())
   var choices = List<List<Cover>>()
-  for minute in first..@route.last_minute() + 1 { choices.push(@choices_in(network, minute)) }
+  for minute in first..@course.expected.last_minute() + 1 {
+    choices.push(@choices_in(network, minute))
+  }
+
   planner.plan(booking.slot_at(first - 1).ends_on(), choices, network.handover_minutes)
 }
 
 // Returns the beams that the flight is inside for a whole minute, and that have room for it.
 fn Flight.choices_in(self, network: Network, minute: Int) -> List<Cover> {
-  if minute < @route.first_minute() { return [] }
-  network.covers(@route, minute).filter(cover => Bookings.has_room(@name, cover.beam, minute))
+  if minute < @course.expected.first_minute() { return [] }
+  network.covers(@course.expected, minute)
+    .filter(cover => Bookings.has_room(@name, cover.beam, minute))
 }

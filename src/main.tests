@@ -1,7 +1,7 @@
 // These tests run the real main on a simulated network and clock.
 import json
 import tasks
-import server/scenarios { checkpoint, close, send_sigterm, wait, write_bytes }
+import server/scenarios { checkpoint, close, move_clock, send_sigterm, wait, write_bytes }
 
 const token = "0123456789abcdef0123"
 
@@ -103,6 +103,14 @@ const plan_without_middle: List<Text> = [
   "lost 09:31-09:58 no_capacity",
 ]
 
+fn delay(minutes: Int) -> Text {
+  json.object().put("type", "delay").put("minutes", minutes).finish()
+}
+
+fn divert(route: [Stop]) -> Text {
+  json.object().put("type", "divert").put("route", route).finish()
+}
+
 const end = `{"type":"end"}`
 
 test "a flight has one call at a time, and a call has one flight" with scenarios {
@@ -161,6 +169,80 @@ test "a route that can't be planned is refused" with scenarios {
       == ["error bad_message"]
     expect send_last("d", open("BA1", demand: 0)) == ["error bad_message"]
     expect send("e", open("BA1")) == eastbound_plan
+  })
+}
+
+test "a delay moves the plan, and frees the minutes that it leaves" with scenarios {
+  with_server(() => {
+    expect send("a", open("BA1")) == eastbound_plan
+    expect send("a", delay(60)) == [
+      "10:10-10:26 west",
+      "10:26-10:28 west>middle",
+      "10:28-11:01 middle",
+      "11:01-11:03 middle>east",
+      "11:03-11:20 east",
+    ]
+    expect send("b", open("BA2")) == eastbound_plan
+  })
+}
+
+test "a delay into another flight's minutes costs only the delayed flight" with scenarios {
+  with_server(() => {
+    _ = send("a", open("BA1", 4, [stop("10:00", 7.0), stop("10:30", 7.0)]))
+    expect send("b", open("BA2", 4, [stop("09:30", 7.0), stop("10:00", 7.0)]))
+      == ["09:30-10:00 middle"]
+    expect send("b", delay(10)) == ["09:40-10:00 middle", "lost 10:00-10:10 no_capacity"]
+    expect receive("a") == []
+  })
+}
+
+test "a diversion keeps the past and the handover under way" with scenarios {
+  with_server(() => {
+    expect send("a", open("BA1")) == eastbound_plan
+    wait(26m)
+    expect send("a", divert([stop("09:44", 0.0)])) == [
+      "09:10-09:26 west",
+      "09:26-09:28 west>middle",
+      "09:28-09:30 middle>west",
+      "09:30-09:44 west",
+    ]
+  })
+}
+
+test "a flight that leaves a beam during its handover keeps the handover, and is warned"
+    with scenarios {
+  with_server(() => {
+    expect send("a", open("BA1")) == eastbound_plan
+    wait(26m)
+    expect send("a", divert([stop("09:26", 1.0), stop("09:40", 0.0)])) == [
+      "09:10-09:26 west",
+      "09:26-09:28 west>middle",
+      "09:29-09:40 west",
+      "lost 09:26-09:29 left_beam switching",
+    ]
+  })
+}
+
+test "setting the clock back doesn't reopen the past" with scenarios {
+  with_server(() => {
+    _ = send("a", open("BA1"))
+    wait(20m)
+    landing = divert([stop("09:15", 1.0), stop("09:16", 1.0)])
+    expect send("a", landing) == ["09:10-09:21 west"]
+    move_clock(-15m)
+    expect send("a", landing) == ["09:10-09:21 west"]
+  })
+}
+
+test "a refused message leaves the call open and its plan as it was" with scenarios {
+  with_server(() => {
+    expect send("a", open("BA1")) == eastbound_plan
+    expect send("a", delay(72 * 60)) == ["error bad_route"]
+    expect send("a", divert([])) == ["error bad_route"]
+    expect send("a", delay(0)) == ["error bad_message"]
+    expect send("a", "x".repeat(300_000)) == ["error bad_message"]
+    expect send("b", open("BA2")) == plan_without_middle
+    expect send("a", delay(1))[0] == "09:11-09:27 west"
   })
 }
 

@@ -3,6 +3,7 @@ import json { Json }
 import time { Timestamp }
 import ./booking { Booking, Demand }
 import ./earth { Point }
+import ./flight
 import ./minutes
 import ./network { Network }
 import ./outages { Cause, Outage }
@@ -12,10 +13,14 @@ pub type FlightName = Text
   where 1 <= it.size <= 64 and it.bytes.all(byte => byte is '!'..='~'),
     "must be 1 to 64 ASCII characters, with no spaces"
 
-pub type Request = open(Open) | end
+pub type DelayMinutes = Int where 1 <= it <= flight.horizon_minutes
+
+pub type Request = open(Open) | delay(Delay) | divert(Divert) | end
 pub Request is Json { tag = :member("type") }
 
 pub data Open { token: Text, flight: FlightName, demand: Demand, route: List<Waypoint> }
+pub data Delay { minutes: DelayMinutes }
+pub data Divert { route: List<Waypoint> }
 pub data Waypoint { time: Moment, lat: earth.Latitude, lon: earth.Longitude }
 
 pub fn Waypoint.on_earth(self) -> route.Waypoint {

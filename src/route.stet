@@ -35,6 +35,10 @@ pub fn Route.first_minute(self) -> Minute { minutes.containing(@departure()) }
 
 pub fn Route.last_minute(self) -> Minute { minutes.containing(@arrival() - 1us) }
 
+pub fn Route.shifted(self, by: Duration) -> Route {
+  Route.new(@waypoints.map(waypoint => Waypoint { ..waypoint, time: waypoint.time + by }))
+}
+
 fn Route.count_reached(self, time: Moment) -> Size {
   @waypoints.partition_point(waypoint => waypoint.time <= time)
 }

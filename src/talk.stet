@@ -3,12 +3,13 @@ import net
 import server/auth_throttle
 import server/config
 import server/listener
-import ./flight { Flight, Rejection }
+import ./flight { Flight, News, Rejection }
 import ./network { Network }
 import ./protocol { Refusal, Reply }
 import ./route { BadRoute, Route }
 
 const max_line_size = 256 << 10
+const line_too_long = Refusal { code: :bad_message, message: "the line is too long" }
 
 pub const options: listener.Options = listener.Options {
   read_timeout: 60s,
@@ -32,18 +33,36 @@ fn run_call(
   network: Network,
   tokens: config.Tokens,
 ) -> Reply {
-  flight = open_flight(edit connection, network, tokens)
+  var flight = open_flight(edit connection, network, tokens)
   connection.send(plan_reply(network, flight).line())
 
   connection.idle_timeout = forever  // A call may be silent for hours. Keepalive drops a dead one.
   loop {
-    reply = match read_request(edit connection) {
-      :open(_) => Reply.error(Refusal { code: :already_open, message: "a call has one flight" })
-      :end => return :ended
+    // A mistake in one message doesn't cost a flight in the air its capacity.
+    reply = answer(edit connection, network, edit flight) catch Refusal(refusal) {
+      Reply.error(refusal)
     }
 
+    if reply is :ended { return reply }
     connection.send(reply.line())
   }
+}
+
+fn answer(edit connection: listener.Connection, network: Network, edit flight: Flight) -> Reply {
+  request = read_request(edit connection) catch listener.EndReason.too_long {
+    connection.skip_line()
+    fail line_too_long
+  }
+
+  news: News = match request {
+    :open(_) => fail Refusal { code: :already_open, message: "a call has one flight" }
+    :delay(delay) => :delay(1m * delay.minutes)
+    :divert(divert) => :diversion(divert.route.map(waypoint => waypoint.on_earth()))
+    :end => return :ended
+  }
+
+  or_refuse(() => flight.revise(network, news, Clock.now()))
+  plan_reply(network, flight)
 }
 
 fn plan_reply(network: Network, flight: Flight) -> Reply {
@@ -76,7 +95,7 @@ fn or_refuse<T>(work: fn() -> T fails BadRoute | Rejection) -> T {
       }
       Rejection(:too_far_ahead) => Refusal {
         code: :bad_route,
-        message: "a flight has to arrive within {flight.horizon} of its call's opening",
+        message: "a flight has to arrive within {flight.horizon_minutes / 60} hours of its call's opening",
       }
     }
   }
@@ -100,7 +119,7 @@ pub fn send_goodbye(socket: net.Conn, reason: listener.EndReason) {
   refusal = match reason {
     :full => Refusal { code: :try_later, message: "the server is full" }
     :draining => Refusal { code: :shutting_down, message: "the server is shutting down" }
-    :too_long => Refusal { code: :bad_message, message: "the line is too long" }
+    :too_long => line_too_long
     :idle | :stopped(_) | :closed | :aborted => return
   }
 
