@@ -1,18 +1,34 @@
-// Where a flight is expected to go, and how delays and diversions change that.
+// Where a flight is expected to go, and how delays, diversions and reported positions change that.
 import ./route { Route, Waypoint }
 
-pub type Course { pub readonly expected: Route }
+// A flight that's this near to the start of its route before its time hasn't left yet.
+const airport_km = 10.0
 
-pub fn Course.new(take route: Route) -> Course { Course { expected: route } }
+// The speed at which a flight that's off its route is taken to fly the extra distance, 900 km/h.
+const detour_km_per_second = 0.25
+
+// In matching a position to a route, being a minute off schedule counts as this far off the route.
+// It's far below a flight's speed, so it only decides where a route passes one place twice.
+const km_per_minute_off_schedule = 1.0
+
+pub type Course {
+  filed: Route,  // The route as it was given, moved in time by all that has happened since.
+  pub readonly expected: Route,  // The latest position, if there is one, and what's left to fly.
+}
+
+pub fn Course.new(take route: Route) -> Course { Course { filed: route, expected: route } }
 
 fn Course.has_departed(self, now: Moment) -> Bool { @expected.departure() <= now }
 
 // Before departure, a delay moves the whole route. After that, the flight still needs service, so
-// it's taken to have waited at the start of its route.
+// it's taken to have waited at its latest position, or at the start if it has reported none.
 pub fn Course.delayed(self, delay: Duration, now: Moment) -> Course {
-  later = @expected.shifted(delay)
-  if not @has_departed(now) { return Course { expected: later } }
-  Course { expected: Route.new([@expected.waypoints[0]] + later.waypoints) }
+  var expected = @expected.shifted(delay)
+  if @has_departed(now) {
+    expected = Route.new([@expected.waypoints[0]] + expected.waypoints)
+  }
+
+  Course { filed: @filed.shifted(delay), expected }
 }
 
 // Replaces the route. If a flight has departed and its new route begins in the future, it flies
@@ -24,4 +40,60 @@ pub fn Course.diverted(self, waypoints: [Waypoint], now: Moment) -> Course {
   }
 
   Course.new(Route.new(copy waypoints))
+}
+
+// The flight goes from a reported position to its next waypoint, and on from there at its filed
+// pace. So the position says how early or late it is, whatever was expected before.
+pub fn Course.seen_at(self, report: Waypoint) -> Course {
+  is_at_airport = report.point.km_to(@filed.waypoints[0].point) <= airport_km
+  if is_at_airport and report.time < @filed.departure() {
+    if not @has_departed(report.time) { return self }
+
+    // It's sitting out a delay and has service, which depends on exactly where it is.
+    return Course { filed: @filed, expected: Route.new([report] + @filed.waypoints) }
+  }
+
+  (next, due) = place_on(@filed, report)
+  target = @filed.waypoints[next]
+  detour_km = report.point.km_to(target.point) - due.point.km_to(target.point)
+  detour = from_seconds(max(detour_km, 0.0) / detour_km_per_second)
+
+  // A waypoint has to be later than the one before, even if the flight is exactly there.
+  reached = report.time + max(target.time - due.time + detour, 1s)
+  filed = @filed.shifted(reached - target.time)
+  Course { filed, expected: Route.new([report] + filed.waypoints[next..]) }
+}
+
+// Returns the place on the route that best matches a report, after the index of the next waypoint.
+fn place_on(route: Route, report: Waypoint) -> (Size, Waypoint) {
+  var places = List<(Size, Waypoint)>()
+  for next in 1..route.waypoints.size {
+    place = nearest_on_leg(route.waypoints[next - 1], route.waypoints[next], report)
+
+    // The end of a leg is left to the following one, so that the flight isn't sent back to it.
+    is_last = next == route.waypoints.size - 1
+    if is_last or place.time < route.waypoints[next].time { places.push((next, place)) }
+  }
+
+  places.min_by(((_, place)) => mismatch_km(place, report)) else panic("the last leg has a place")
+}
+
+fn nearest_on_leg(from: Waypoint, to: Waypoint, report: Waypoint) -> Waypoint {
+  fraction = from.point.fraction_nearest(to.point, report.point)
+    else return Waypoint { time: min(max(report.time, from.time), to.time), point: from.point }
+  if fraction == 1.0 { return to }
+  Waypoint {
+    time: from.time + from_seconds((to.time - from.time).float_seconds() * fraction),
+    point: from.point.toward(to.point, fraction),
+  }
+}
+
+fn mismatch_km(place: Waypoint, report: Waypoint) -> F64 {
+  minutes_off = (place.time - report.time).float_seconds().abs() / 60.0
+  place.point.km_to(report.point) + minutes_off * km_per_minute_off_schedule
+}
+
+// Rounds to a whole second, so that a flight that's on time isn't moved by rounding errors.
+fn from_seconds(seconds: F64) -> Duration {
+  Duration.from_seconds(seconds.round().to_int() else panic("a route's times are finite"))
 }

@@ -34,3 +34,49 @@ test "a diversion that says where the flight is, or comes before departure, is t
   expect eastbound().diverted(north[1..], at(90.0)) fails BadRoute.too_short
   expect eastbound().diverted([], at(120.0)) fails BadRoute.too_short
 }
+
+test "a position on the route shows how late or early the flight is" {
+  expect eastbound().seen_at(waypoint(120.0, 2.0)).expected.arrival() == at(200.0)
+  expect eastbound().seen_at(waypoint(120.0, 7.0)).expected.arrival() == at(150.0)
+
+  // It should have passed its second waypoint by now, and still has to.
+  late = eastbound().seen_at(waypoint(170.0, 2.0))
+  expect late.is_at(170.0, 2.0) and late.is_at(200.0, 5.0) and late.expected.arrival() == at(250.0)
+}
+
+test "a flight that's off its route needs time to rejoin it at the next waypoint" {
+  course = eastbound().seen_at(waypoint(140.0, 4.0, 3.0))
+  expect course.is_at(140.0, 4.0, 3.0) and is_at(course.expected.waypoints[1].point, 5.0)
+  expect course.expected.arrival() == at(216.0) + 2s  // It has 240.4 km more to fly.
+  expect course.seen_at(waypoint(160.0, 6.0)).expected.arrival() == at(200.0)
+}
+
+test "a position at the gate changes nothing until the flight is overdue" {
+  expect eastbound().seen_at(waypoint(60.0, 0.02)).expected.departure() == at(100.0)
+  expect eastbound().seen_at(waypoint(107.0, 0.0)).expected.arrival() == at(207.0)
+
+  delayed = eastbound().delayed(30m, at(105.0)).seen_at(waypoint(107.0, 0.05))
+  expect delayed.is_at(107.0, 0.05) and delayed.expected.arrival() == at(230.0)
+}
+
+test "a delay holds a flight at its latest position, until the next one" {
+  held = eastbound().seen_at(waypoint(120.0, 2.0)).delayed(30m, at(121.0))
+  expect held.is_at(149.0, 2.0) and held.expected.arrival() == at(230.0)
+  expect held.seen_at(waypoint(140.0, 3.0)).expected.arrival() == at(210.0)
+}
+
+test "where a route passes a place twice, the time says which is meant" {
+  there_and_back = Course.new(along_equator([(0.0, 0.0), (50.0, 5.0), (100.0, 0.0)]))
+  expect there_and_back.seen_at(waypoint(25.0, 2.0)).expected.arrival() == at(105.0)
+  expect there_and_back.seen_at(waypoint(75.0, 2.0)).expected.arrival() == at(95.0)
+}
+
+test "a position in a filed hold doesn't cut it short" {
+  course = Course.new(along_equator([(0.0, 0.0), (10.0, 1.0), (40.0, 1.0), (50.0, 2.0)]))
+  expect course.seen_at(waypoint(20.0, 1.0)).expected.arrival() == at(50.0)
+}
+
+test "a flight may report from its destination, or from beyond it" {
+  expect eastbound().seen_at(waypoint(190.0, 10.0)).expected.arrival() == at(190.0) + 1s
+  expect eastbound().seen_at(waypoint(210.0, 11.0)).expected.arrival() == at(217.0) + 25s
+}

@@ -35,6 +35,16 @@ pub fn Point.toward(self, other: Point, fraction: F64) -> Point {
   Point { vector: @vector.scale(angle.cos()) + heading.scale(angle.sin()) }
 }
 
+// Returns the fraction of the way to `other` at which the great circle is nearest to `place`, or
+// none if the two ends are the same place.
+pub fn Point.fraction_nearest(self, other: Point, place: Point) -> F64? {
+  heading = try @heading(other)
+  along = place.vector.dot(heading).atan2(place.vector.dot(@vector))
+  fraction = along / @angle_to(other)
+  if 0.0 <= fraction <= 1.0 { return fraction }
+  if place.km_to(self) <= place.km_to(other) { 0.0 } else { 1.0 }
+}
+
 // A circle this small is less than a hemisphere. So it holds the whole of the great circle between
 // any two places that it holds, which is what lets a path be judged by its corners.
 pub type RadiusKm = F64 where 1.0 <= it <= 10_000.0, "must be 1 to 10000"

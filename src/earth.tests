@@ -14,3 +14,12 @@ test "going nowhere stays in place" {
   place = Point.at(51.47, -0.4543)
   expect is_near(place.toward(place, 0.5), place)
 }
+
+test "the nearest place on a leg is abeam, or else at an end" {
+  (from, to) = (Point.at(0.0, 10.0), Point.at(0.0, 20.0))
+  expect (from.fraction_nearest(to, Point.at(5.0, 14.0)) else panic("none")).to_fixed(6)
+    == "0.400000"
+  expect from.fraction_nearest(to, Point.at(5.0, 3.0)) == 0.0
+  expect from.fraction_nearest(to, Point.at(0.0, -168.0)) == 1.0
+  expect from.fraction_nearest(from, to) is none
+}

@@ -12,17 +12,22 @@ import ./route { Route, Waypoint }
 // A flight has to arrive within this time of its call's opening, which bounds its booking.
 pub const horizon_minutes = 72 * 60
 
-pub type Rejection = in_use | too_far_ahead
+// A position's time may be this far ahead of the server's clock, and is then taken as now.
+const max_clock_skew = 1m
+const max_position_age = 1h
+
+pub type Rejection = in_use | too_far_ahead | stale_position | future_position
 
 // However a call ends, even in a panic, its Flight is dropped, and that frees its capacity.
 pub unique type Flight {
   name: Text,
   course: Course,
   latest_arrival: Moment,
+  last_seen: Moment? = none,
   now: Moment,  // This never goes back, so setting the clock back can't reopen the past.
 } cleanup Bookings.close(name)
 
-pub type News = delay(Duration) | diversion(List<Waypoint>)
+pub type News = delay(Duration) | diversion(List<Waypoint>) | position(Waypoint)
 
 pub fn Flight.open(
   network: Network,
@@ -42,14 +47,28 @@ pub fn Flight.open(
 // Plans the rest of the flight again. If this fails, the course and the plan stay as they were.
 pub fn Flight.revise(edit self, network: Network, news: News, clock: Moment) {
   @now = max(@now, clock)
+  var last_seen = @last_seen
   course = match news {
     :delay(delay) => @course.delayed(delay, @now)
     :diversion(waypoints) => @course.diverted(waypoints, @now)
+    :position(report) => {
+      time = @time_of(report)
+      last_seen = time
+      @course.seen_at(Waypoint { ..report, time })
+    }
   }
 
   if course.expected.arrival() > @latest_arrival { fail Rejection.too_far_ahead }
   @course = course
+  @last_seen = last_seen
   @replan(network)
+}
+
+fn Flight.time_of(self, report: Waypoint) -> Moment {
+  if report.time > @now + max_clock_skew { fail Rejection.future_position }
+  if report.time < @now - max_position_age { fail Rejection.stale_position }
+  if @last_seen is some(last) and report.time < last { fail Rejection.stale_position }
+  min(report.time, @now)
 }
 
 pub fn Flight.booking(self) -> Booking {

@@ -111,6 +111,15 @@ fn divert(route: [Stop]) -> Text {
   json.object().put("type", "divert").put("route", route).finish()
 }
 
+fn position(time: Str, lon: F64, lat: F64 = 0.0) -> Text {
+  json.object()
+    .put("type", "position")
+    .put("time", today_at(time))
+    .put("lat", lat)
+    .put("lon", lon)
+    .finish()
+}
+
 const end = `{"type":"end"}`
 
 test "a flight has one call at a time, and a call has one flight" with scenarios {
@@ -220,6 +229,43 @@ test "a flight that leaves a beam during its handover keeps the handover, and is
       "09:29-09:40 west",
       "lost 09:26-09:29 left_beam switching",
     ]
+  })
+}
+
+test "a position leaves the plan alone if it's on time, and moves the rest if it's late"
+    with scenarios {
+  with_server(() => {
+    expect send("a", open("BA1")) == eastbound_plan
+    wait(20m)
+    expect send("a", position("09:20", 2.1)) == eastbound_plan
+    wait(20m)
+    expect send("a", position("09:40", 5.1)) == [
+      "09:10-09:26 west",
+      "09:26-09:28 west>middle",
+      "09:28-10:06 middle",
+      "10:06-10:08 middle>east",
+      "10:08-10:25 east",
+    ]
+  })
+}
+
+test "a position outside every beam brings a warning at once" with scenarios {
+  with_server(() => {
+    _ = send("a", open("BA1", 4, [stop("09:00", 0.0), stop("09:40", 0.0, 4.0)]))
+    wait(20m)
+    expect send("a", position("09:20", 0.0, 5.0))
+      == ["09:01-09:21 west", "09:24-09:28 west", "lost 09:20-09:24 left_beam no_coverage"]
+  })
+}
+
+test "a position is refused if it's out of order, long past or in the future" with scenarios {
+  with_server(() => {
+    expect send("a", open("BA1")) == eastbound_plan
+    wait(20m)
+    expect send("a", position("08:19", 0.1)) == ["error bad_position"]
+    expect send("a", position("09:22", 2.5)) == ["error bad_position"]
+    expect send("a", position("09:19", 1.9)) == eastbound_plan
+    expect send("a", position("09:18", 0.5)) == ["error bad_position"]
   })
 }
 

@@ -15,7 +15,7 @@ pub type FlightName = Text
 
 pub type DelayMinutes = Int where 1 <= it <= flight.horizon_minutes
 
-pub type Request = open(Open) | delay(Delay) | divert(Divert) | end
+pub type Request = open(Open) | delay(Delay) | divert(Divert) | position(Waypoint) | end
 pub Request is Json { tag = :member("type") }
 
 pub data Open { token: Text, flight: FlightName, demand: Demand, route: List<Waypoint> }
@@ -42,6 +42,7 @@ pub type Code =
   | bad_message
   | bad_token
   | bad_route
+  | bad_position
   | not_open
   | already_open
   | flight_in_use

@@ -58,6 +58,7 @@ fn answer(edit connection: listener.Connection, network: Network, edit flight: F
     :open(_) => fail Refusal { code: :already_open, message: "a call has one flight" }
     :delay(delay) => :delay(1m * delay.minutes)
     :divert(divert) => :diversion(divert.route.map(waypoint => waypoint.on_earth()))
+    :position(report) => :position(report.on_earth())
     :end => return :ended
   }
 
@@ -93,6 +94,11 @@ fn or_refuse<T>(work: fn() -> T fails BadRoute | Rejection) -> T {
         code: :flight_in_use,
         message: "another call has this flight",
       }
+      Rejection(:stale_position) => Refusal {
+        code: :bad_position,
+        message: "it's over an hour old, or older than the last one",
+      }
+      Rejection(:future_position) => Refusal { code: :bad_position, message: "it's in the future" }
       Rejection(:too_far_ahead) => Refusal {
         code: :bad_route,
         message: "a flight has to arrive within {flight.horizon_minutes / 60} hours of its call's opening",
