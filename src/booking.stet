@@ -32,6 +32,8 @@ pub fn Booking.slot_at(self, minute: Int) -> Slot {
   if @start <= minute < @end() { @slots[minute - @start] } else { :idle }
 }
 
+pub fn Booking.held_minutes(self) -> Int { @slots.count(slot => slot is not :idle) }
+
 // The units of a beam that this booking holds in a minute.
 pub fn Booking.units(self, beam: BeamId, minute: Int) -> Int {
   if @slot_at(minute).holds(beam) { @demand } else { 0 }

@@ -40,7 +40,7 @@ pub fn Flight.open(
   if route.arrival() > latest_arrival { fail Rejection.too_far_ahead }
   if not Bookings.open(name, demand, minutes.containing(now) + 1) { fail Rejection.in_use }
   flight = Flight { name, course: Course.new(route), latest_arrival, now }
-  flight.replan(network)
+  flight.book(flight.best_rest(network))
   flight
 }
 
@@ -61,7 +61,20 @@ pub fn Flight.revise(edit self, network: Network, news: News, clock: Moment) {
   if course.expected.arrival() > @latest_arrival { fail Rejection.too_far_ahead }
   @course = course
   @last_seen = last_seen
-  @replan(network)
+  @book(@best_rest(network))
+}
+
+// Takes up capacity that other flights have freed, but only if that wins back a lost minute.
+// Returns whether the plan changed.
+pub fn Flight.improve(edit self, network: Network, clock: Moment) -> Bool {
+  @now = max(@now, clock)
+  if @outages(network).all(outage => outage.causes == [:no_coverage]) { return false }
+
+  booking = @booking()
+  rest = @best_rest(network)
+  if booking.revised(@minute(), rest).held_minutes() <= booking.held_minutes() { return false }
+  @book(rest)
+  true
 }
 
 fn Flight.time_of(self, report: Waypoint) -> Moment {
@@ -87,8 +100,8 @@ pub fn Flight.outages(self, network: Network) -> List<Outage> {
 
 fn Flight.minute(self) -> Minute { minutes.containing(@now) }
 
-fn Flight.replan(self, network: Network) {
-  if not Bookings.revise(@name, @minute(), @best_rest(network)) { panic("a plan has to fit") }
+fn Flight.book(self, rest: [Slot]) {
+  if not Bookings.revise(@name, @minute(), rest) { panic("a plan has to fit") }
 }
 
 // Returns the best slots for the minutes that aren't settled.

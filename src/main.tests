@@ -45,7 +45,8 @@ fn summarize(bytes: [u8]) -> List<Text> {
   for line in bytes.utf8_lossy().lines() {
     reply = json.parse(line)
     match reply.at("type").text() {
-      "plan" => {
+      "plan" | "update" => {
+        if reply.at("type").text() == "update" { items.push("update") }
         for step in reply.at("steps").items() { items.push(summarize_step(step)) }
         for warning in reply.at("warnings").items() { items.push(summarize_warning(warning)) }
       }
@@ -151,6 +152,22 @@ test "a later flight gets what's left, and all of it once the first call has end
     expect send_last("a", end) == ["ended"]
     close("b")
     expect send("d", open("BA4")) == eastbound_plan
+  })
+}
+
+test "capacity that's freed goes to one silent flight that was short of it" with scenarios {
+  with_server(() => {
+    expect send("a", open("BA1")) == eastbound_plan
+    expect send("b", open("BA2")) == plan_without_middle
+    expect send("c", open("BA3", 4, [stop("09:40", 7.0), stop("09:50", 7.0)]))
+      == ["lost 09:40-09:50 no_capacity"]
+    wait(3m)
+    expect receive("b") == []
+
+    close("a")
+    wait(1m)
+    expect receive("b") == ["update"] + eastbound_plan
+    expect receive("c") == []
   })
 }
 

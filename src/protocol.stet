@@ -27,7 +27,8 @@ pub fn Waypoint.on_earth(self) -> route.Waypoint {
   route.Waypoint { time: @time, point: Point.at(@lat, @lon) }
 }
 
-pub type Reply = plan(Plan) | ended | error(Refusal)
+// Each request gets one reply. An update is a better plan, which no request asked for.
+pub type Reply = plan(Plan) | update(Plan) | ended | error(Refusal)
 pub Reply is Json { tag = :member("type") }
 
 pub data Plan { steps: List<Step>, warnings: List<Warning> }

@@ -1,5 +1,6 @@
 // Handles one call, which is one connection: it opens a flight, and lasts until the flight's end.
 import net
+import tasks
 import server/auth_throttle
 import server/config
 import server/listener
@@ -10,6 +11,11 @@ import ./route { BadRoute, Route }
 
 const max_line_size = 256 << 10
 const line_too_long = Refusal { code: :bad_message, message: "the line is too long" }
+
+// A silent call looks for freed capacity this often. Each has its own timer, so that the end of one
+// call doesn't set all the others planning at once.
+const retry_interval = 1m
+const never_woken = tasks.Notify.new()
 
 pub const options: listener.Options = listener.Options {
   read_timeout: 60s,
@@ -34,10 +40,12 @@ fn run_call(
   tokens: config.Tokens,
 ) -> Reply {
   var flight = open_flight(edit connection, network, tokens)
-  connection.send(plan_reply(network, flight).line())
+  connection.send(Reply.plan(current_plan(network, flight)).line())
 
   connection.idle_timeout = forever  // A call may be silent for hours. Keepalive drops a dead one.
   loop {
+    improve_until_input(edit connection, network, edit flight)
+
     // A mistake in one message doesn't cost a flight in the air its capacity.
     reply = answer(edit connection, network, edit flight) catch Refusal(refusal) {
       Reply.error(refusal)
@@ -45,6 +53,20 @@ fn run_call(
 
     if reply is :ended { return reply }
     connection.send(reply.line())
+  }
+}
+
+fn improve_until_input(
+  edit connection: listener.Connection,
+  network: Network,
+  edit flight: Flight,
+) {
+  loop {
+    connection.mark_idle()
+    if connection.wait_for_input_or(never_woken, retry_interval, () => false) is :input { return }
+    if flight.improve(network, Clock.now()) {
+      connection.send(Reply.update(current_plan(network, flight)).line())
+    }
   }
 }
 
@@ -63,11 +85,11 @@ fn answer(edit connection: listener.Connection, network: Network, edit flight: F
   }
 
   or_refuse(() => flight.revise(network, news, Clock.now()))
-  plan_reply(network, flight)
+  :plan(current_plan(network, flight))
 }
 
-fn plan_reply(network: Network, flight: Flight) -> Reply {
-  :plan(protocol.plan_of(network, flight.booking(), flight.outages(network)))
+fn current_plan(network: Network, flight: Flight) -> protocol.Plan {
+  protocol.plan_of(network, flight.booking(), flight.outages(network))
 }
 
 fn open_flight(
