@@ -13,6 +13,21 @@ pub type Cause =
 // An unbroken run of minutes without service, which ends just before `until`.
 pub data Outage { from: Int, until: Int, causes: List<Cause> }
 
+spec fn includes(outages: [Outage], minute: Int) -> Bool {
+  any outage in outages { outage.from <= minute < outage.until }
+}
+
+// A flight has service in a minute if it holds a beam, and is inside each beam that it holds.
+fn has_service(network: Network, route: Route, booking: Booking, minute: Int) -> Bool {
+  corners = route.corners(minute)
+  match booking.slot_at(minute) {
+    :idle => false
+    :on(beam) => network.beams[beam].holds_all(corners)
+    :handover(from, to) =>
+      network.beams[from].holds_all(corners) and network.beams[to].holds_all(corners)
+  }
+}
+
 // Returns the outages from the current minute until the flight arrives. `has_room` says whether a
 // beam has room for the flight in a minute.
 pub fn find(
@@ -22,32 +37,35 @@ pub fn find(
   now: Minute,
   has_room: fn(BeamId, Int) -> Bool,
 ) -> List<Outage> {
+  // There's a warning for each minute to come that the flight has no service in, and for no other.
+  claim every minute: Int {
+    includes(result, minute)
+      == (now <= minute
+        and booking.start <= minute
+        and route.first_minute() <= minute <= route.last_minute()
+        and not has_service(network, route, booking, minute))
+  }
+
   var outages = List<Outage>()
-  for minute in max(now, max(booking.start, route.first_minute()))..route.last_minute() + 1 {
-    cause = cause_in(network, route, booking, minute, has_room) else continue
+  first = max(now, max(booking.start, route.first_minute()))
+  for minute in first..route.last_minute() + 1 {
+    invariant every outage in outages { outage.from <= outage.until }
+    invariant every earlier: Int {
+      includes(outages, earlier)
+        == (first <= earlier < minute and not has_service(network, route, booking, earlier))
+    }
+
+    if has_service(network, route, booking, minute) { continue }
+    cause: Cause = if booking.slot_at(minute) is :idle {
+      why_idle(network, route, minute, has_room)
+    } else {
+      :left_beam
+    }
+
     add_minute(edit outages, minute, cause)
   }
 
   outages
-}
-
-// Returns none if the flight has service in this minute.
-fn cause_in(
-  network: Network,
-  route: Route,
-  booking: Booking,
-  minute: Int,
-  has_room: fn(BeamId, Int) -> Bool,
-) -> Cause? {
-  corners = route.corners(minute)
-  is_inside_held = match booking.slot_at(minute) {
-    :idle => return why_idle(network, route, minute, has_room)
-    :on(beam) => network.beams[beam].holds_all(corners)
-    :handover(from, to) =>
-      network.beams[from].holds_all(corners) and network.beams[to].holds_all(corners)
-  }
-
-  if is_inside_held { none } else { :left_beam }
 }
 
 fn why_idle(
@@ -62,6 +80,12 @@ fn why_idle(
 }
 
 fn add_minute(edit outages: List<Outage>, minute: Int, cause: Cause) {
+  proved require every outage in outages { outage.from <= outage.until }
+  claim every outage in outages { outage.from <= outage.until }
+  claim every other: Int {
+    includes(outages, other) == (other == minute or includes(old outages, other))
+  }
+
   if outages.last()?.until != minute {
     outages.push(Outage { from: minute, until: minute, causes: [] })
   }

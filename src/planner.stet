@@ -19,6 +19,12 @@ fn Cost.plus(self, lost_minutes: Int = 0, joins: Int = 0, off_center: Int = 0) -
 // The cheapest way to be on a beam, or on none. Its last move began on the beam `from`.
 data Way { beam: BeamId?, cost: Cost, from: BeamId? }
 
+// The slot that fills each minute of the way's last move.
+fn Way.slot(self) -> Slot {
+  beam = @beam else return :idle
+  if @from is some(from) and from != beam { :handover(from, beam) } else { :on(beam) }
+}
+
 // The ways to end one minute. Those in `on` are in the order of their beams.
 data Stage { idle: Way? = none, on: List<Way> = [] }
 
@@ -29,6 +35,8 @@ fn Stage.way_to(self, beam: BeamId?) -> Way? {
 }
 
 fn Stage.cheapest(self) -> Way {
+  claim @idle == result or @on.has(result)
+
   var best = @idle
   for way in @on { keep_cheaper(edit best, way) }
   best else panic("a stage always has a way")
@@ -39,6 +47,31 @@ fn keep_cheaper(edit best: Way?, way: Way) {
   best = way
 }
 
+pub spec fn offers(covers: [Cover], beam: BeamId) -> Bool {
+  any cover in covers { cover.beam == beam }
+}
+
+// Whether a slot holds only beams that are among `covers`.
+pub spec fn allows(covers: [Cover], slot: Slot) -> Bool {
+  match slot {
+    :idle => true
+    :on(beam) => offers(covers, beam)
+    :handover(from, to) => offers(covers, from) and offers(covers, to)
+  }
+}
+
+// Whether a way's last move, which ends at the stage `end`, uses only beams that are on offer.
+spec fn is_sound(way: Way, choices: [List<Cover>], end: Int, handover_minutes: Int) -> Bool {
+  length = if way.slot() is :handover(_, _) { handover_minutes } else { 1 }
+  length <= end <= choices.size
+    and every minute in end - length..end { allows(choices[minute], way.slot()) }
+}
+
+spec fn Stage.is_sound(self, choices: [List<Cover>], end: Int, handover_minutes: Int) -> Bool {
+  (if @idle is some(way) { is_sound(way, choices, end, handover_minutes) })
+    and every way in @on { is_sound(way, choices, end, handover_minutes) }
+}
+
 // Returns a slot for each item of `choices`, which lists the beams that the flight may hold in that
 // minute, in the order of their ids. The flight begins on the beam `start`, if any.
 pub fn plan(
@@ -46,33 +79,44 @@ pub fn plan(
   choices: [List<Cover>],
   handover_minutes: HandoverMinutes,
 ) -> List<Slot> {
+  claim result.size == choices.size
+  claim every minute, slot in result { allows(choices[minute], slot) }
+
   origin = Way { beam: start, cost: Cost {}, from: none }
   var stages: List<Stage> = [
     if start is none { Stage { idle: origin } } else { Stage { on: [origin] } },
   ]
-  for end in 1..=choices.size {
-    stages.push(next_stage(stages, choices[..end], handover_minutes))
+  for minute in 0..choices.size {
+    invariant stages.size == minute + 1
+    invariant every end in 1..stages.size { stages[end].is_sound(choices, end, handover_minutes) }
+
+    stages.push(next_stage(stages, choices, handover_minutes))
   }
 
-  trace_back(stages, handover_minutes)
+  trace_back(stages, choices, handover_minutes)
 }
 
-// Works out the ways to end the last minute of `choices`, given the stage before each minute.
+// Works out the ways to end the next minute, given the stage before it and each earlier one.
 fn next_stage(stages: [Stage], choices: [List<Cover>], handover_minutes: HandoverMinutes) -> Stage {
+  require 1 <= stages.size <= choices.size
+  claim result.is_sound(choices, stages.size, handover_minutes)
+
   before = stages[stages.size - 1]
   cheapest = before.cheapest()
   var stage = Stage {
     idle: Way { beam: none, cost: cheapest.cost.plus(lost_minutes: 1), from: cheapest.beam },
   }
 
-  window = choices.last_items(handover_minutes)
+  window = choices[max(stages.size - handover_minutes, 0)..stages.size]
   source = if window.size < handover_minutes {
     none
   } else {
     cheapest_to_leave(stages[stages.size - handover_minutes], window)
   }
 
-  for cover in choices[choices.size - 1] {
+  for cover in choices[stages.size - 1] {
+    invariant stage.is_sound(choices, stages.size, handover_minutes)
+
     beam = cover.beam
     var best: Way? = none
     if before.way_to(beam) is some(stay) {
@@ -110,8 +154,16 @@ fn next_stage(stages: [Stage], choices: [List<Cover>], handover_minutes: Handove
 
 // Returns the best way from which to hand over during `window`, with the cost of holding its beam.
 fn cheapest_to_leave(stage: Stage, window: [List<Cover>]) -> Way? {
+  claim if result is some(way) {
+    way.beam is some(beam) and every covers in window { offers(covers, beam) }
+  }
+
   var best: Way? = none
   for way in stage.on {
+    invariant if best is some(known) {
+      known.beam is some(beam) and every covers in window { offers(covers, beam) }
+    }
+
     if way.beam is some(beam) and cost_to_hold(beam, window) is some(off_center) {
       keep_cheaper(edit best, Way { ..way, cost: way.cost.plus(off_center: off_center) })
     }
@@ -122,6 +174,10 @@ fn cheapest_to_leave(stage: Stage, window: [List<Cover>]) -> Way? {
 
 // Returns none if the beam can't be held in every minute of `window`.
 fn cost_to_hold(beam: BeamId, window: [List<Cover>]) -> Int? {
+  claim if result is not none {
+    every covers in window { offers(covers, beam) }
+  }
+
   var total = 0
   for covers in window {
     cover = try covers.get(covers.partition_point(cover => cover.beam < beam))
@@ -132,18 +188,31 @@ fn cost_to_hold(beam: BeamId, window: [List<Cover>]) -> Int? {
   total
 }
 
-fn trace_back(stages: [Stage], handover_minutes: HandoverMinutes) -> List<Slot> {
-  var slots = List<Slot>(), way = stages[stages.size - 1].cheapest()
-  while slots.size < stages.size - 1 {
-    match (way.from, way.beam) {
-      (_, none) => slots.push(:idle)
-      (some(from), some(to)) if from != to => slots.grow_by(handover_minutes, :handover(from, to))
-      (_, some(beam)) => slots.push(:on(beam))
-    }
-
-    way = stages[stages.size - 1 - slots.size].way_to(way.from) else panic("a way began somewhere")
+fn trace_back(
+  stages: [Stage],
+  choices: [List<Cover>],
+  handover_minutes: HandoverMinutes,
+) -> List<Slot> {
+  proved require stages.size == choices.size + 1
+  proved require every end in 1..stages.size {
+    stages[end].is_sound(choices, end, handover_minutes)
   }
 
-  slots.reverse()
+  claim result.size == choices.size
+  claim every minute, slot in result { allows(choices[minute], slot) }
+
+  var slots = List.filled(choices.size, Slot.idle), end: Int = choices.size
+  var way = stages[end].cheapest()
+  while end > 0 {
+    invariant 0 <= end <= choices.size and slots.size == choices.size
+    invariant end == 0 or is_sound(way, choices, end, handover_minutes)
+    invariant every minute, slot in slots { allows(choices[minute], slot) }
+
+    start = end - if way.slot() is :handover(_, _) { handover_minutes } else { 1 }
+    for minute in start..end { slots[minute] = way.slot() }
+    end = start
+    way = stages[end].way_to(way.from) else panic("a way began somewhere")
+  }
+
   slots
 }
