@@ -4,7 +4,7 @@ import ./booking { Booking, Demand, Slot }
 import ./course { Course }
 import ./ledger { Bookings }
 import ./minutes { Minute }
-import ./network { Cover, Network }
+import ./network { BeamId, Cover, Network }
 import ./outages { Outage }
 import ./planner
 import ./route { Route, Waypoint }
@@ -40,7 +40,7 @@ pub fn Flight.open(
   if route.arrival() > latest_arrival { fail Rejection.too_far_ahead }
   if not Bookings.open(name, demand, minutes.containing(now) + 1) { fail Rejection.in_use }
   flight = Flight { name, course: Course.new(route), latest_arrival, now }
-  flight.book(flight.best_rest(network))
+  flight.book(flight.best_rest(network, flight.booking()))
   flight
 }
 
@@ -61,7 +61,7 @@ pub fn Flight.revise(edit self, network: Network, news: News, clock: Moment) {
   if course.expected.arrival() > @latest_arrival { fail Rejection.too_far_ahead }
   @course = course
   @last_seen = last_seen
-  @book(@best_rest(network))
+  @book(@best_rest(network, @booking()))
 }
 
 // Takes up capacity that other flights have freed, but only if that wins back a lost minute.
@@ -71,7 +71,7 @@ pub fn Flight.improve(edit self, network: Network, clock: Moment) -> Bool {
   if @outages(network).all(outage => outage.causes == [:no_coverage]) { return false }
 
   booking = @booking()
-  rest = @best_rest(network)
+  rest = @best_rest(network, booking)
   if booking.revised(@minute(), rest).held_minutes() <= booking.held_minutes() { return false }
   @book(rest)
   true
@@ -105,11 +105,24 @@ fn Flight.book(self, rest: [Slot]) {
 }
 
 // Returns the best slots for the minutes that aren't settled.
-fn Flight.best_rest(self, network: Network) -> List<Slot> {
-  booking = @booking()
+fn Flight.best_rest(self, network: Network, booking: Booking) -> List<Slot> {
+  // The flight is only given beams that it's inside.
+  claim every i, slot in result {
+    every beam: BeamId {
+      if slot.holds(beam) {
+        network.is_inside(beam, @course.expected, booking.first_open(@minute()) + i)
+      }
+    }
+  }
+
   first = booking.first_open(@minute())
   var choices = List<List<Cover>>()
   for minute in first..@course.expected.last_minute() + 1 {
+    invariant choices.size == minute - first
+    invariant every i, covers in choices {
+      every cover in covers { network.is_inside(cover.beam, @course.expected, first + i) }
+    }
+
     choices.push(@choices_in(network, minute))
   }
 
@@ -118,6 +131,8 @@ fn Flight.best_rest(self, network: Network) -> List<Slot> {
 
 // Returns the beams that the flight is inside for a whole minute, and that have room for it.
 fn Flight.choices_in(self, network: Network, minute: Int) -> List<Cover> {
+  claim every cover in result { network.is_inside(cover.beam, @course.expected, minute) }
+
   if minute < @course.expected.first_minute() { return [] }
   network.covers(@course.expected, minute)
     .filter(cover => Bookings.has_room(@name, cover.beam, minute))

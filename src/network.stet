@@ -65,8 +65,15 @@ fn from_file(file: BeamFile) -> Network {
 // to the edge, from 0 at the center to 1000 on the edge itself.
 pub data Cover { beam: BeamId, off_center: u16 }
 
+// Whether a flight is inside a beam at the start and end of a minute, and at each turn between.
+pub fn Network.is_inside(self, beam: BeamId, route: Route, minute: Int) -> Bool {
+  beam < @beams.size and @beams[beam].holds_all(route.corners(minute))
+}
+
 // Returns the beams that cover the flight in one minute, in the order of their ids.
 pub fn Network.covers(self, route: Route, minute: Int) -> List<Cover> {
+  claim every cover in result { @is_inside(cover.beam, route, minute) }
+
   corners = route.corners(minute)
   var covers = List<Cover>()
   for id, beam in @beams {
