@@ -62,3 +62,30 @@ pub fn Circle.off_center(self, point: Point) -> F64 {
 }
 
 pub fn Circle.holds(self, point: Point) -> Bool { @off_center(point) <= 1.0 }
+
+// The cube around the Earth is cut into cells of about 400 km a side, for finding nearby circles.
+const cells_per_side = 32
+
+pub type Cell = (Int, Int, Int)
+
+fn cell_index(coordinate: F64) -> Int {
+  ((coordinate + 1.0) / 2.0 * F64(cells_per_side)).floor().to_int_clamped(0, cells_per_side - 1)
+}
+
+pub fn Point.cell(self) -> Cell {
+  (cell_index(@vector.x), cell_index(@vector.y), cell_index(@vector.z))
+}
+
+// Returns the cell of every point that the circle holds, and some others.
+pub fn Circle.cells(self) -> List<Cell> {
+  reach = @chord_squared.sqrt() + 1e-9  // The margin is for rounding.
+  center = @center.vector
+  var cells = List<Cell>()
+  for x in cell_index(center.x - reach)..=cell_index(center.x + reach) {
+    for y in cell_index(center.y - reach)..=cell_index(center.y + reach) {
+      for z in cell_index(center.z - reach)..=cell_index(center.z + reach) { cells.push((x, y, z)) }
+    }
+  }
+
+  cells
+}

@@ -26,7 +26,7 @@ pub fn equator_beams(longitudes: [F64], capacity: Int) -> Network {
     capacity,
   })
 
-  Network { beams, handover_minutes: 2 }
+  Network.new(beams, 2)
 }
 
 pub fn is_at(point: Point, longitude: F64, latitude: F64 = 0.0) -> Bool {

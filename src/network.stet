@@ -31,7 +31,23 @@ data BeamEntry {
 }
 
 pub data Beam { name: Text, footprint: Circle, capacity: Capacity }
-pub data Network { beams: List<Beam>, handover_minutes: HandoverMinutes }
+
+pub type Network {
+  pub readonly beams: List<Beam>,
+  pub readonly handover_minutes: HandoverMinutes,
+  nearby: Map<earth.Cell, List<BeamId>>,  // The beams that may reach into each cell, in order.
+}
+
+pub fn Network.new(take beams: List<Beam>, handover_minutes: HandoverMinutes) -> Network {
+  require beams.size <= max_beams
+
+  var nearby = Map<earth.Cell, List<BeamId>>()
+  for id, beam in beams {
+    for cell in beam.footprint.cells() { nearby.get_or_insert(cell, []).push(u16(id)) }
+  }
+
+  Network { beams, handover_minutes, nearby }
+}
 
 pub fn Beam.holds_all(self, corners: [Point]) -> Bool {
   corners.all(corner => @footprint.holds(corner))
@@ -58,7 +74,7 @@ fn from_file(file: BeamFile) -> Network {
     }
   }
 
-  Network { beams, handover_minutes: file.handover_minutes }
+  Network.new(beams, file.handover_minutes)
 }
 
 // A beam that a flight is inside for the whole of some minute. `off_center` says how near it comes
@@ -75,13 +91,15 @@ pub fn Network.covers(self, route: Route, minute: Int) -> List<Cover> {
   claim every cover in result { @is_inside(cover.beam, route, minute) }
 
   corners = route.corners(minute)
+  candidates = @nearby.get(corners[0].cell()) else return []
   var covers = List<Cover>()
-  for id, beam in @beams {
+  for id in candidates {
+    beam = @beams[id]
     if not beam.holds_all(corners) { continue }
     var farthest = 0.0
     for corner in corners { farthest = max(farthest, beam.footprint.off_center(corner)) }
     thousandths = (farthest * 1000.0).round().to_int(0, 1000) else panic("a corner is outside")
-    covers.push(Cover { beam: u16(id), off_center: u16(thousandths) })
+    covers.push(Cover { beam: id, off_center: u16(thousandths) })
   }
 
   covers

@@ -1,4 +1,5 @@
 import error
+import random
 import ./fixtures { along_equator, at, waypoint }
 
 fn entry(name: Str, lon: F64, radius_km: F64 = 500.0, lat: F64 = 0.0) -> BeamEntry {
@@ -57,6 +58,22 @@ test "a beam covers a minute exactly when the flight is inside it at every secon
     }
 
     expect covering(network_of([beam]), route, minute).has(0) == is_inside
+  }
+}
+
+test "looking only at nearby beams misses none" {
+  var rng = random.new(1), entries = List<BeamEntry>()
+  for i in 0..300 {
+    radius_km = 1.0 + rng.float().powi(8) * 9999.0
+    entries.push(entry("{i}", rng.float() * 360.0 - 180.0, radius_km, rng.float() * 180.0 - 90.0))
+  }
+
+  network = network_of(entries)
+  for _ in 0..2000 {
+    (lon, lat) = (rng.float() * 360.0 - 180.0, rng.float() * 180.0 - 90.0)
+    route = Route.new([waypoint(0.0, lon, lat), waypoint(1.0, lon, lat)])
+    inside = List.filled_by(300, id => u16(id)).filter(id => network.is_inside(id, route, 0))
+    expect covering(network, route, 0) == inside
   }
 }
 
