@@ -10,6 +10,7 @@ import ./protocol { Refusal, Reply }
 import ./route { BadRoute, Route }
 
 const max_line_size = 256 << 10
+const server_full = Refusal { code: :try_later, message: "the server is full" }
 const line_too_long = Refusal { code: :bad_message, message: "the line is too long" }
 
 // A silent call looks for freed capacity this often. Each has its own timer, so that the end of one
@@ -22,6 +23,7 @@ pub const options: listener.Options = listener.Options {
   request_read_timeout: 60s,
   shutdown_timeout: 4s,
   files_per_connection: 0,
+  memory_per_connection: 128 << 10,  // This includes the flight's share of the ledger.
 }
 
 pub fn handle_connection(
@@ -100,6 +102,7 @@ fn open_flight(
   :open(open) = read_request(edit connection)
     else fail Refusal { code: :not_open, message: "a call has to begin with open" }
   check_token(connection.socket, open.token, tokens)
+  if not config.has_memory_for_growth() { fail server_full }
 
   or_refuse(() => {
     route = Route.new(open.route.map(waypoint => waypoint.on_earth()))
@@ -145,7 +148,7 @@ fn check_token(socket: net.Conn, token: Str, tokens: config.Tokens) {
 // The listener calls this whenever a connection ends, unless handle_connection returned normally.
 pub fn send_goodbye(socket: net.Conn, reason: listener.EndReason) {
   refusal = match reason {
-    :full => Refusal { code: :try_later, message: "the server is full" }
+    :full => server_full
     :draining => Refusal { code: :shutting_down, message: "the server is shutting down" }
     :too_long => line_too_long
     :idle | :stopped(_) | :closed | :aborted => return

@@ -1,0 +1,113 @@
+// Runs the built server on real sockets with the most beams that it allows. Hundreds of flights
+// open at once and compete for the same beams, and then the longest route is planned.
+import exec
+import io
+import json { Json }
+import net
+import settings
+import time { Timestamp }
+
+const token = "0123456789abcdef0123"
+const beam_count = 10_000
+const capacity = 10
+const demand = 3
+
+data Beam is Json { name: Text, lat: F64, lon: F64, radius_km: F64, capacity: Int }
+data Stop is Json { time: Timestamp, lat: F64, lon: F64 }
+data Step { from: Moment, until: Moment, beam: Text, handover_to: Text? = none }
+data Warning { causes: List<Text> }
+data Plan is Json { steps: List<Step>, warnings: List<Warning> }
+
+// Spreads the beams evenly over the Earth, so that about 90 cover each place.
+fn beam_file() -> Text {
+  beams = List.filled_by(beam_count, i => Beam {
+    name: "b{i}",
+    lat: (1.0 - 2.0 * (F64(i) + 0.5) / F64(beam_count)).asin().to_degrees(),
+    lon: F64((i * 137_508) % 360_000) / 1000.0 - 180.0,
+    radius_km: 1200.0,
+    capacity,
+  })
+
+  json.object().put("handover_minutes", 10).put("beams", beams).finish()
+}
+
+// Flies east for `count` waypoints, which are a minute and an eighth of a degree apart.
+fn route_of(count: Int, lat: F64) -> List<Stop> {
+  start = Clock.now().round_down(1m) + 10m
+  List.filled_by(count, i => Stop {
+    time: Timestamp.of(start + 1m * i),
+    lat,
+    lon: F64(i % 2880) / 8.0 - 180.0,
+  })
+}
+
+fn open_call(port: net.Port, flight: Str, route: [Stop]) -> net.Conn {
+  call = net.connect("127.0.0.1", port)
+  open = json.object()
+    .put("type", "open")
+    .put("token", token)
+    .put("flight", flight)
+    .put("demand", demand)
+    .put("route", route)
+  call.add("{open.finish()}\n")
+  call
+}
+
+fn read_line(call: net.Conn) -> List<u8> {
+  var line = List<u8>()
+  while not line.ends_with("\n") { line.append(call.next() else panic("the call was closed")) }
+  line
+}
+
+fn check_crowd(port: net.Port) {
+  route = route_of(240, 45.0)
+  calls = List.filled_by(400, i => open_call(port, "F{i}", route))
+  plans = calls.map(call => json.decode<Plan>(read_line(call)))
+
+  var loads = Map<(Text, Moment), Int>()
+  for step in plans.flat_map(plan => plan.steps) {
+    for minute in 0..(step.until - step.from).seconds() / 60 {
+      loads.get_or_insert((step.beam, step.from + 1m * minute), 0) += demand
+      if step.handover_to is some(beam) {
+        loads.get_or_insert((beam, step.from + 1m * minute), 0) += demand
+      }
+    }
+  }
+
+  if loads.any((_, load) => load > capacity) { panic("a beam is overbooked") }
+  served = plans.count(plan => plan.warnings.is_empty())
+  if not 100 <= served < 400 { panic("{served} flights have unbroken service") }
+
+  for call in calls { call.add("\{\"type\":\"end\"}\n") }
+  for call in calls {
+    if not read_line(call).contains("ended") { panic("a call didn't end") }
+  }
+
+  late = json.decode<Plan>(read_line(open_call(port, "late", route)))
+  if not late.warnings.is_empty() { panic("capacity wasn't freed") }
+}
+
+fn check_longest_route(port: net.Port) {
+  plan = json.decode<Plan>(read_line(open_call(port, "long", route_of(71 * 60, 0.0))))
+  if plan.steps.is_empty() or not plan.warnings.is_empty() { panic("the long route has gaps") }
+}
+
+fn main() {
+  program = Env.get("PROGRAM") else panic("PROGRAM isn't set")
+  port = settings.port("PORT") else panic("PORT isn't set")
+  io.save("beams.json", beam_file())
+  command = exec.any_program(program, ["--listen", "127.0.0.1:{port}", "--beams", "beams.json"])
+  start = exec.Start {
+    output: :pipe,
+    error: :inherit,
+    env: [exec.Variable { name: "TOKENS", value: "ops:{token}" }],
+  }
+
+  :started(server) = exec.start(command, start) else panic("the server didn't start")
+  if Exec.stream(server, :output)?.next() is none { panic("the server didn't start") }
+
+  check_crowd(port)
+  check_longest_route(port)
+
+  if exec.stop(server, :term, 10s) is not :exited(0) { panic("the server didn't stop cleanly") }
+}
