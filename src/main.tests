@@ -1,7 +1,9 @@
 // These tests run the real main on a simulated network and clock.
 import json
 import tasks
-import server/scenarios { checkpoint, close, move_clock, send_sigterm, wait, write_bytes }
+import server/scenarios {
+  checkpoint, close, move_clock, run_command, send_sigterm, wait, write_bytes,
+}
 
 const token = "0123456789abcdef0123"
 
@@ -222,6 +224,24 @@ test "a delay into another flight's minutes costs only the delayed flight" with 
   })
 }
 
+test "of flights that are delayed into the same minutes at once, one gets them" with scenarios {
+  with_server(() => {
+    _ = send("call-0", open("BA0", 4, [stop("09:10", 7.0), stop("09:20", 7.0)]))
+    _ = send("call-1", open("BA1", 4, [stop("09:20", 7.0), stop("09:30", 7.0)]))
+    plans = simulate(only: [], () => tasks.map_index(2, i => send("call-{i}", delay(50 - 10 * i))))
+    expect plans.sorted() == [["10:00-10:10 middle"], ["lost 10:00-10:10 no_capacity"]]
+  })
+}
+
+test "a call that's cut off in the middle of a line frees its capacity" with scenarios {
+  with_server(() => {
+    expect send("a", open("BA1")) == eastbound_plan
+    _ = write_bytes("a", `{"type":"del`, 1s)
+    wait(2m)
+    expect send("b", open("BA2")) == eastbound_plan
+  })
+}
+
 test "a diversion keeps the past and the handover under way" with scenarios {
   with_server(() => {
     expect send("a", open("BA1")) == eastbound_plan
@@ -328,5 +348,13 @@ test "a call may be silent for hours, and doesn't hold up a shutdown" with scena
     expect since.exit_codes() == [0]
     expect checkpoint().at - since.at < 1000
     expect receive("a") == ["error shutting_down"]
+  })
+}
+
+test "the server doesn't start without tokens, or with a bad beam file" with scenarios {
+  bad = three_beams.replace("500", "0")
+  scenarios.run(main, autostart: false, files: [("good", three_beams), ("bad", bad)], () => {
+    expect run_command("--listen 127.0.0.1:8090 --beams good").exit_code == 2
+    expect run_command("TOKENS=ops:{token} --listen 127.0.0.1:8090 --beams bad").exit_code == 2
   })
 }
