@@ -21,3 +21,26 @@
 5. Nothing that one call does changes another flight's plan for the worse.
 6. Passengers never lose a minute of service that the call wasn't warned of.
 7. No plan loses more minutes than it has to, or has more handovers than it needs for that.
+
+## Other rules
+- A flight needs service in every UTC minute that its route touches, apart from the minute in which
+  its call opens.
+- A flight has one call at a time. If a caller vanishes without closing its connection, the flight's
+  name and capacity stay taken until TCP keepalive notices.
+- An open call may be silent for any time, and lasts past the flight's arrival. A connection is
+  closed if its `open`, or any line that it has begun, takes over a minute.
+- A flight's name is 1 to 64 ASCII characters with no spaces. Demand is 1 to a billion units, and
+  capacity is 0 to a billion. An unknown field is refused.
+- Connecting after a gap counts as a handover in comparing plans. Ties go to the plan that keeps
+  nearest to its beams' centers.
+- A position is matched to the nearest place on the route, where a minute off schedule counts as a
+  kilometer. The flight then heads for the next waypoint, and flies any extra distance at 900 km/h.
+- A position within 10 km of the route's start, before the flight is due to leave, doesn't bring
+  the departure forward. Any other position overrides earlier delays, so send a known hold as a
+  `divert`, with two waypoints at one place.
+- A position is refused if it's older than the last one, over an hour old, or over a minute ahead of
+  the server's clock. One that's less far ahead is taken as made now.
+- Delays add up. Once a flight is due to have left, a delay holds it at its latest position, or at
+  the start of its latest route if it has reported none on that. It keeps its service meanwhile.
+- Freed capacity goes to whichever flight is planned next. There's no queue for it.
+- If the server's clock is set back, an open call's time stands still until the clock catches up.
