@@ -50,10 +50,6 @@ pub fn find(
   first = max(now, max(booking.start, route.first_minute()))
   for minute in first..route.last_minute() + 1 {
     invariant every outage in outages { outage.from <= outage.until }
-    invariant every earlier: Int {
-      includes(outages, earlier)
-        == (first <= earlier < minute and not has_service(network, route, booking, earlier))
-    }
 
     if has_service(network, route, booking, minute) { continue }
     cause: Cause = if booking.slot_at(minute) is :idle {

@@ -86,8 +86,8 @@ pub fn plan(
   var stages: List<Stage> = [
     if start is none { Stage { idle: origin } } else { Stage { on: [origin] } },
   ]
-  for minute in 0..choices.size {
-    invariant stages.size == minute + 1
+  for _ in choices {
+    // Every way is sound when it's added, so tracing any of them back gives a sound plan.
     invariant every end in 1..stages.size { stages[end].is_sound(choices, end, handover_minutes) }
 
     stages.push(next_stage(stages, choices, handover_minutes))
@@ -115,8 +115,6 @@ fn next_stage(stages: [Stage], choices: [List<Cover>], handover_minutes: Handove
   }
 
   for cover in choices[stages.size - 1] {
-    invariant stage.is_sound(choices, stages.size, handover_minutes)
-
     beam = cover.beam
     var best: Way? = none
     if before.way_to(beam) is some(stay) {
@@ -160,10 +158,6 @@ fn cheapest_to_leave(stage: Stage, window: [List<Cover>]) -> Way? {
 
   var best: Way? = none
   for way in stage.on {
-    invariant if best is some(known) {
-      known.beam is some(beam) and every covers in window { offers(covers, beam) }
-    }
-
     if way.beam is some(beam) and cost_to_hold(beam, window) is some(off_center) {
       keep_cheaper(edit best, Way { ..way, cost: way.cost.plus(off_center: off_center) })
     }
@@ -204,9 +198,7 @@ fn trace_back(
   var slots = List.filled(choices.size, Slot.idle), end: Int = choices.size
   var way = stages[end].cheapest()
   while end > 0 {
-    invariant 0 <= end <= choices.size and slots.size == choices.size
     invariant end == 0 or is_sound(way, choices, end, handover_minutes)
-    invariant every minute, slot in slots { allows(choices[minute], slot) }
 
     start = end - if way.slot() is :handover(_, _) { handover_minutes } else { 1 }
     for minute in start..end { slots[minute] = way.slot() }

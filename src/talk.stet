@@ -126,7 +126,7 @@ fn or_refuse<T>(work: fn() -> T fails BadRoute | Rejection) -> T {
       Rejection(:future_position) => Refusal { code: :bad_position, message: "it's in the future" }
       Rejection(:too_far_ahead) => Refusal {
         code: :bad_route,
-        message: "a flight has to arrive within {flight.horizon_minutes / 60} hours of its call's opening",
+        message: "it arrives over {flight.horizon_minutes / 60} hours after the call opened",
       }
     }
   }
