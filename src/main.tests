@@ -16,11 +16,13 @@ const three_beams = `
   ]}
   `
 
-fn with_server(scenario: fn()) {
+fn with_server(scenario: fn()) { with_beams(three_beams, scenario) }
+
+fn with_beams(beams: Str, scenario: fn()) {
   scenarios.run(
     main,
     settings: ["--listen", "127.0.0.1:8090", "--beams", "beams.json", "TOKENS=ops:{token}"],
-    files: [("beams.json", three_beams)],
+    files: [("beams.json", beams)],
     scenario,
   )
 }
@@ -173,6 +175,59 @@ test "capacity that's freed goes to one silent flight that was short of it" with
   })
 }
 
+test "freed capacity is taken up even in a gap that's partly outside every beam" with scenarios {
+  with_server(() => {
+    northbound = [stop("09:10", 7.0), stop("09:40", 7.0, 6.0)]
+    _ = send("a", open("BA1", 4, northbound))
+    expect send("b", open("BA2", 4, northbound)) == ["lost 09:10-09:40 no_capacity no_coverage"]
+
+    close("a")
+    wait(1m)
+    expect receive("b") == ["update", "09:10-09:32 middle", "lost 09:32-09:40 no_coverage"]
+  })
+}
+
+test "each gap has a warning of its own, in a plan and in an update" with scenarios {
+  with_server(() => {
+    _ = send("a", open("BA1", 6, [stop("09:10", 7.0), stop("12:00", 7.0)]))
+    expect send("b", open("BA2", 4, [stop("09:10", -5.9), stop("11:20", 20.1)])) == [
+      "09:18-10:01 west",
+      "10:28-11:11 east",
+      "lost 09:10-09:18 no_coverage",
+      "lost 10:01-10:28 no_capacity",
+      "lost 11:11-11:20 no_coverage",
+    ]
+
+    close("a")
+    wait(1m)
+    expect receive("b") == [
+      "update",
+      "09:18-09:56 west",
+      "09:56-09:58 west>middle",
+      "09:58-10:31 middle",
+      "10:31-10:33 middle>east",
+      "10:33-11:11 east",
+      "lost 09:10-09:18 no_coverage",
+      "lost 11:11-11:20 no_coverage",
+    ]
+  })
+}
+
+test "a handover lasts as long as the beam file says" with scenarios {
+  // The flight is inside both west and middle for the nine whole minutes from 09:23.
+  (setting, expected) = each(
+    ("", "09:10-09:26 west, 09:26-09:28 west>middle, 09:28-09:40 middle"),
+    (`"handover_minutes": 1,`, "09:10-09:27 west, 09:27-09:28 west>middle, 09:28-09:40 middle"),
+    (`"handover_minutes": 9,`, "09:10-09:23 west, 09:23-09:32 west>middle, 09:32-09:40 middle"),
+    (`"handover_minutes": 10,`, "09:10-09:27 west, 09:28-09:40 middle, lost 09:27-09:28 switching"),
+  )
+
+  with_beams(three_beams.replace(`"handover_minutes": 2,`, setting), () => {
+    expect send("a", open("BA1", 4, [stop("09:10", 0.05), stop("09:40", 6.05)])).join(", ")
+      == expected
+  })
+}
+
 test "flights that open at once don't overbook a beam" with scenarios {
   with_server(() => {
     plans = simulate(only: [], () => tasks.map_index(3, i => send("call-{i}", open("BA{i}", 3))))
@@ -306,6 +361,32 @@ test "a position is refused if it's out of order, long past or in the future" wi
   })
 }
 
+test "a position that's slightly ahead of the clock is taken as made now" with scenarios {
+  with_server(() => {
+    expect send("a", open("BA1")) == eastbound_plan
+    wait(20m)
+
+    // It's 09:20 and a moment, so the flight is on time, and not a minute late.
+    expect send("a", position("09:21", 2.11)) == eastbound_plan
+    wait(10s)
+    expect send("a", position("09:20", 2.16).replace("09:20:00", "09:20:10")) == eastbound_plan
+  })
+}
+
+test "a position that's refused doesn't count as the last one" with scenarios {
+  with_server(() => {
+    longest = [
+      stop("09:00", 0.0),
+      stop("09:40", 4.0),
+      Stop { time: "2027-03-04T09:00:00Z", lon: 4.0 },
+    ]
+    plan = send("a", open("BA1", 4, longest))
+    wait(20m)
+    expect send("a", position("09:20", 1.0)) == ["error bad_route"]  // It would arrive too late.
+    expect send("a", position("09:19", 1.9)) == plan
+  })
+}
+
 test "setting the clock back doesn't reopen the past" with scenarios {
   with_server(() => {
     _ = send("a", open("BA1"))
@@ -314,6 +395,20 @@ test "setting the clock back doesn't reopen the past" with scenarios {
     expect send("a", landing) == ["09:10-09:21 west"]
     move_clock(-15m)
     expect send("a", landing) == ["09:10-09:21 west"]
+  })
+}
+
+test "setting the clock back doesn't reopen the past of a silent call" with scenarios {
+  with_server(() => {
+    hold = [stop("09:10", 7.0), stop("09:50", 7.0)]
+    _ = send("a", open("BA1", 4, hold))
+    expect send("b", open("BA2", 4, hold)) == ["lost 09:10-09:50 no_capacity"]
+    wait(30m)
+    move_clock(-15m)
+
+    close("a")
+    wait(1m)
+    expect receive("b") == ["update", "09:31-09:50 middle", "lost 09:30-09:31 switching"]
   })
 }
 
