@@ -1,10 +1,12 @@
 // Runs the built server on real sockets with the most beams that it allows. Hundreds of flights
-// open at once and compete for the same beams, and then the longest route is planned.
+// open at once and compete for the same beams, and then the longest route is planned. Last, a
+// caller stops reading, and resets its call.
 import exec
 import io
 import json { Json }
 import net
 import settings
+import tasks
 import time { Timestamp }
 
 const token = "0123456789abcdef0123"
@@ -41,13 +43,13 @@ fn route_of(count: Int, lat: F64) -> List<Stop> {
   })
 }
 
-fn open_call(port: net.Port, flight: Str, route: [Stop]) -> net.Conn {
+fn open_call(port: net.Port, flight: Str, route: [Stop], units: Int = demand) -> net.Conn {
   call = net.connect("127.0.0.1", port)
   open = json.object()
     .put("type", "open")
     .put("token", token)
     .put("flight", flight)
-    .put("demand", demand)
+    .put("demand", units)
     .put("route", route)
   call.add("{open.finish()}\n")
   call
@@ -92,6 +94,33 @@ fn check_longest_route(port: net.Port) {
   if plan.steps.is_empty() or not plan.warnings.is_empty() { panic("the long route has gaps") }
 }
 
+// Each flight here takes the whole of a beam, so two get the same plan only if the first is gone.
+fn check_reset(port: net.Port) {
+  route = route_of(240, -45.0)
+  stalled = open_call(port, "stalled", route, capacity)
+  plan = read_line(stalled)
+
+  // These are refused, and their replies are far more than the sockets hold. So the server waits to
+  // send, and then so does this.
+  sent = tasks.limit_waits(3s, () => Net.write(stalled, "\{\}\n".repeat(20_000_000)))
+  if sent is not :timed_out {
+    panic("the server went on reading from a caller that doesn't")
+  }
+
+  other = read_line(open_call(port, "other", route_of(240, -20.0), capacity))
+  if json.decode<Plan>(other).steps.is_empty() { panic("another call wasn't served") }
+
+  net.reset(stalled)
+  for _ in 0..100 {
+    reply = read_line(open_call(port, "stalled", route, capacity))
+    if reply == plan { return }
+    if not reply.contains("flight_in_use") { panic("a reset didn't free the capacity") }
+    _ = tasks.sleep(100ms)
+  }
+
+  panic("a reset didn't end the call")
+}
+
 fn main() {
   program = Env.get("PROGRAM") else panic("PROGRAM isn't set")
   port = settings.port("PORT") else panic("PORT isn't set")
@@ -108,6 +137,7 @@ fn main() {
 
   check_crowd(port)
   check_longest_route(port)
+  check_reset(port)
 
   if exec.stop(server, :term, 10s) is not :exited(0) { panic("the server didn't stop cleanly") }
 }
