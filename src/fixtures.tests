@@ -18,15 +18,15 @@ pub fn along_equator(stops: [(F64, F64)]) -> Route {
   Route.new(stops.map(((minute, longitude)) => waypoint(minute, longitude)))
 }
 
-// A beam at each longitude, reaching just under 4.5 degrees each way. A handover takes two minutes.
-pub fn equator_beams(longitudes: [F64], capacity: Int) -> Network {
+// A beam at each longitude, reaching just under 4.5 degrees each way.
+pub fn equator_beams(longitudes: [F64], capacity: Int, handover_minutes: Int = 2) -> Network {
   beams = longitudes.map(longitude => Beam {
     name: "{longitude}",
     footprint: Circle.new(Point.at(0.0, longitude), 500.0),
     capacity,
   })
 
-  Network.new(beams, 2)
+  Network.new(beams, handover_minutes)
 }
 
 pub fn is_at(point: Point, longitude: F64, latitude: F64 = 0.0) -> Bool {

@@ -66,9 +66,9 @@ fn expect_not_overbooked(bookings: [Booking]) {
   expect loads.values().all(load => load <= capacity)
 }
 
-// Each handover lasts two minutes and leaves the beam that the flight was on. There's no other way
-// to change beams but a gap.
-fn expect_flyable(slots: [Slot]) {
+// Each handover lasts `length` minutes and leaves the beam that the flight was on. There's no other
+// way to change beams but a gap.
+fn expect_flyable(slots: [Slot], length: Int) {
   var on: u16? = none
   for run in slots.chunks_by(slot => slot) {
     match run[0] {
@@ -78,19 +78,22 @@ fn expect_flyable(slots: [Slot]) {
         on = beam
       }
       :handover(from, to) => {
-        expect on == from and from != to and run.size == 2
+        expect on == from and from != to and run.size == length
         on = to
       }
     }
   }
 }
 
-fn expect_fair_revision(before: Booking, after: Told, now: Int) {
-  var last_settled = now
-  if slot_of(before, now) is :handover(_, _) and slot_of(before, now + 1) == slot_of(before, now) {
-    last_settled += 1
-  }
+fn last_settled_in(booking: Booking, now: Int) -> Int {
+  current = slot_of(booking, now)
+  var last = now
+  while current is :handover(_, _) and slot_of(booking, last + 1) == current { last += 1 }
+  last
+}
 
+fn expect_fair_revision(before: Booking, after: Told, now: Int) {
+  last_settled = last_settled_in(before, now)
   for minute in before.start - 1..last_settled + 1 {
     expect slot_of(after.booking, minute) == slot_of(before, minute)
   }
@@ -100,14 +103,90 @@ fn expect_fair_revision(before: Booking, after: Told, now: Int) {
   }
 }
 
-fn expect_true_warnings(told: Told, now: Int) {
-  for minute in max(now, told.booking.start)..now + 90 {
-    slot = slot_of(told.booking, minute)
-    is_flying =
-      told.route.departure() < at(F64(minute + 1)) and at(F64(minute)) < told.route.arrival()
-    is_lost = is_flying and (slot is :idle or not is_inside(told.route, minute, slot))
-    expect told.outages.any(outage => outage.from <= minute < outage.until) == is_lost
+fn is_flying(route: Route, minute: Int) -> Bool {
+  route.departure() < at(F64(minute + 1)) and at(F64(minute)) < route.arrival()
+}
+
+fn beams_over(route: Route, minute: Int) -> List<u16> {
+  [u16(0), 1, 2, 3].filter(beam => is_flying(route, minute) and is_inside(route, minute, :on(beam)))
+}
+
+// The beams that a flight is inside, and that the other flights leave enough of.
+fn usable_beams(told: Told, others: [Booking], minute: Int) -> List<u16> {
+  beams_over(told.route, minute).filter(beam => {
+    load =
+      others.sum(other => if beams_of(slot_of(other, minute)).has(beam) { other.demand } else { 0 })
+    load + told.booking.demand <= capacity
+  })
+}
+
+// Returns none if the flight has service in that minute, or doesn't need it.
+fn cause_in(told: Told, others: [Booking], minute: Int) -> outages.Cause? {
+  slot = slot_of(told.booking, minute)
+  if not is_flying(told.route, minute) { return none }
+  if slot is not :idle {
+    return if is_inside(told.route, minute, slot) { none } else { :left_beam }
   }
+
+  if beams_over(told.route, minute).is_empty() { return :no_coverage }
+  if usable_beams(told, others, minute).is_empty() { :no_capacity } else { :switching }
+}
+
+fn expect_true_warnings(told: Told, others: [Booking], now: Int) {
+  var expected = List<Outage>()
+  for minute in max(now, told.booking.start)..now + 90 {
+    cause = cause_in(told, others, minute) else continue
+    var outage = Outage { from: minute, until: minute, causes: [] }
+    if expected.last()?.until == minute { outage = expected.pop() else panic("there's a last") }
+    outage.until += 1
+    outage.causes.push_unique(cause)
+    expected.push(outage)
+  }
+
+  expect told.outages == expected
+}
+
+// The minutes without a beam, and then the handovers and connections after a gap.
+type Score = (Int, Int)
+
+// The model of the best plan. It tries every move from every beam, working back from the last
+// minute. Each item of `usable` is one minute's beams.
+fn best_score(start: u16?, usable: [List<u16>], length: Int) -> Score {
+  states: List<u16?> = [none, 0, 1, 2, 3]
+  var best = Map.of(states, on => ((usable.size, on), (0, 0)))
+  for minute in reverse 0..usable.size {
+    for on in states {
+      (lost, joins) = best[(minute + 1, none)]
+      var scores: List<Score> = [(lost + 1, joins)]
+      for beam in usable[minute] {
+        from = on else beam
+        end = minute + if from == beam { 1 } else { length }
+        if end <= usable.size and usable[minute..end].all(all => all.has(from) and all.has(beam)) {
+          rest = best[(end, beam)]
+          scores.push((rest.0, rest.1 + if on == beam { 0 } else { 1 }))
+        }
+      }
+
+      best[(minute, on)] = scores.min() else panic("a flight can always go without")
+    }
+  }
+
+  best[(0, start)]
+}
+
+// Returns the score of the minutes that aren't settled, and the best that the other flights allow.
+fn scores_of(told: Told, others: [Booking], now: Int, length: Int) -> (Score, Score) {
+  first = last_settled_in(told.booking, now) + 1
+  start = beams_of(slot_of(told.booking, first - 1)).last()
+  var lost = 0, joins = 0, on: u16? = start, usable = List<List<u16>>()
+  for minute in first..max(told.booking.end(), minutes.containing(told.route.arrival()) + 1) {
+    next = beams_of(slot_of(told.booking, minute)).last()
+    if next is none { lost += 1 } else if next != on { joins += 1 }
+    on = next
+    usable.push(usable_beams(told, others, minute))
+  }
+
+  ((lost, joins), best_score(start, usable, length))
 }
 
 fn fly_at_random(network: Network, seed: Int) {
@@ -115,39 +194,67 @@ fn fly_at_random(network: Network, seed: Int) {
   for _ in 0..60 {
     who = rng.below(3)
     before = flights.map(flight => flight?.booking())
-    match rng.choice(Action.all) else panic("no actions") {
+    others = (before[..who] + before[who + 1..]).filter_map(booking => booking)
+    var is_replanned = false
+    action = rng.choice(Action.all) else panic("no actions")
+    match action {
       :open => if flights[who] is none {
         route = Route.new(any_waypoints(edit rng, now))
         flights[who] = Flight.open(network, "{who}", 1 + rng.below(capacity), route, at(now))
+        is_replanned = true
       }
       :close => if rng.below(3) == 0 { flights[who] = none }
       :wait => now += rng.float() * 6.0
-      :improve => if edit flights[who] is some(flight) { _ = flight.improve(network, at(now)) }
-      :delay => tell(edit flights[who], network, :delay(1m * (1 + rng.below(5))), now)
-      :divert => tell(edit flights[who], network, :diversion(any_waypoints(edit rng, now)), now)
-      :report => tell(edit flights[who], network, :position(any_waypoint(edit rng, now)), now)
+      :improve => if edit flights[who] is some(flight) {
+        is_replanned = improve(edit flight, network, others, now)
+      }
+      :delay | :divert | :report => if edit flights[who] is some(flight) {
+        flight.revise(network, any_news(edit rng, action, now), at(now))
+        is_replanned = true
+      }
     }
 
     expect_not_overbooked(flights.filter_map(flight => flight?.booking()))
     for other, flight in flights { expect other == who or flight?.booking() == before[other] }
     if flights[who] is some(flight) {
       told = flight.told(network)
-      expect_flyable(told.booking.slots)
-      expect_true_warnings(told, flight.minute())
+      expect_flyable(told.booking.slots, network.handover_minutes)
+      expect_true_warnings(told, others, flight.minute())
       was = before[who] else Booking { ..told.booking, slots: [] }
       expect_fair_revision(was, told, minutes.containing(at(now)))
+      if is_replanned {
+        (score, best) =
+          scores_of(told, others, minutes.containing(at(now)), network.handover_minutes)
+        expect score == best
+      }
     }
   }
 }
 
-fn tell(edit flight: Flight?, network: Network, news: News, now: F64) {
-  if edit flight is some(open) { open.revise(network, news, at(now)) }
+fn any_news(edit rng: random.Rng, action: Action, now: F64) -> News {
+  match action {
+    :delay => :delay(1m * (1 + rng.below(5)))
+    :divert => :diversion(any_waypoints(edit rng, now))
+    else => :position(any_waypoint(edit rng, now))
+  }
+}
+
+// A silent flight's plan changes exactly when it can win back a minute.
+fn improve(edit flight: Flight, network: Network, others: [Booking], now: F64) -> Bool {
+  was = flight.told(network)
+  ((lost, _), (fewest_lost, _)) =
+    scores_of(was, others, minutes.containing(at(now)), network.handover_minutes)
+  is_changed = flight.improve(network, at(now))
+  expect is_changed == (fewest_lost < lost)
+  expect is_changed or flight.booking() == was.booking
+  is_changed
 }
 
 test "the rules hold through random flights, and afterward all capacity is free"
     with Bookings = Ledger.new(List.filled(4, capacity)) {
-  network = equator_beams(longitudes, capacity)
-  for seed in 0..150 { fly_at_random(network, seed) }
+  (handover_minutes, seeds) = each((2, 150), (1, 50), (4, 50))
+  network = equator_beams(longitudes, capacity, handover_minutes)
+  for seed in 0..seeds { fly_at_random(network, seed) }
 
   expect Bookings.open("last", capacity, 0)
   expect every beam in 0..4 {
