@@ -26,9 +26,12 @@ fn Way.slot(self) -> Slot {
 }
 
 // The ways to end one minute. Those in `on` are in the order of their beams.
-data Stage { idle: Way? = none, on: List<Way> = [] }
+type Stage { idle: Way? = none, on: List<Way> = [] }
+  claim if @idle is some(way) { way.beam is none }
 
 fn Stage.way_to(self, beam: BeamId?) -> Way? {
+  claim if result is some(way) { way.beam == beam and (@idle == way or @on.has(way)) }
+
   id = beam else return @idle
   way = try @on.get(@on.partition_point(way => way.beam is some(other) and other < id))
   if way.beam == id { way } else { none }
@@ -60,16 +63,53 @@ pub spec fn allows(covers: [Cover], slot: Slot) -> Bool {
   }
 }
 
+// The minutes that a move takes, if it begins with this slot.
+spec fn length_of(slot: Slot, handover_minutes: HandoverMinutes) -> Int {
+  if slot is :handover(_, _) { handover_minutes } else { 1 }
+}
+
+// Whether a flight that's on the beam `on`, if any, can follow these slots. Each handover leaves
+// the beam that it's on for another, and lasts its full time. Any other change of beam takes a gap.
+pub spec fn is_flyable(on: BeamId?, slots: [Slot], handover_minutes: HandoverMinutes) -> Bool {
+  slot = slots.first() else return true
+  length = length_of(slot, handover_minutes)
+  can_begin = match slot {
+    :idle => true
+    :on(beam) => on is none or on == beam
+    :handover(from, to) => on == from and to != from
+  }
+
+  can_begin
+    and length <= slots.size
+    and (every i in 0..length { slots[i] == slot })
+    and is_flyable(slot.ends_on(), slots[length..], handover_minutes)
+}
+
 // Whether a way's last move, which ends at the stage `end`, uses only beams that are on offer.
-spec fn is_sound(way: Way, choices: [List<Cover>], end: Int, handover_minutes: Int) -> Bool {
-  length = if way.slot() is :handover(_, _) { handover_minutes } else { 1 }
+spec fn is_sound(
+  way: Way,
+  choices: [List<Cover>],
+  end: Int,
+  handover_minutes: HandoverMinutes,
+) -> Bool {
+  length = length_of(way.slot(), handover_minutes)
   length <= end <= choices.size
     and every minute in end - length..end { allows(choices[minute], way.slot()) }
 }
 
-spec fn Stage.is_sound(self, choices: [List<Cover>], end: Int, handover_minutes: Int) -> Bool {
+spec fn Stage.is_sound(
+  self,
+  choices: [List<Cover>],
+  end: Int,
+  handover_minutes: HandoverMinutes,
+) -> Bool {
   (if @idle is some(way) { is_sound(way, choices, end, handover_minutes) })
     and every way in @on { is_sound(way, choices, end, handover_minutes) }
+}
+
+// Whether this is the stage before the first minute, whose only way is on the beam `start`.
+spec fn Stage.is_origin(self, start: BeamId?) -> Bool {
+  (if @idle is some(way) { way.beam == start }) and every way in @on { way.beam == start }
 }
 
 // Returns a slot for each item of `choices`, which lists the beams that the flight may hold in that
@@ -81,19 +121,22 @@ pub fn plan(
 ) -> List<Slot> {
   claim result.size == choices.size
   claim every minute, slot in result { allows(choices[minute], slot) }
+  claim is_flyable(start, result, handover_minutes)
 
   origin = Way { beam: start, cost: Cost {}, from: none }
   var stages: List<Stage> = [
     if start is none { Stage { idle: origin } } else { Stage { on: [origin] } },
   ]
   for _ in choices {
+    invariant stages.size >= 1 and stages[0].is_origin(start)
+
     // Every way is sound when it's added, so tracing any of them back gives a sound plan.
     invariant every end in 1..stages.size { stages[end].is_sound(choices, end, handover_minutes) }
 
     stages.push(next_stage(stages, choices, handover_minutes))
   }
 
-  trace_back(stages, choices, handover_minutes)
+  trace_back(proof_only(start), stages, choices, handover_minutes)
 }
 
 // Works out the ways to end the next minute, given the stage before it and each earlier one.
@@ -183,26 +226,33 @@ fn cost_to_hold(beam: BeamId, window: [List<Cover>]) -> Int? {
 }
 
 fn trace_back(
+  start: ProofOnly<BeamId?>,
   stages: [Stage],
   choices: [List<Cover>],
   handover_minutes: HandoverMinutes,
 ) -> List<Slot> {
-  proved require stages.size == choices.size + 1
+  proved require stages.size == choices.size + 1 and stages[0].is_origin(start)
   proved require every end in 1..stages.size {
     stages[end].is_sound(choices, end, handover_minutes)
   }
 
   claim result.size == choices.size
   claim every minute, slot in result { allows(choices[minute], slot) }
+  claim is_flyable(start, result, handover_minutes)
 
   var slots = List.filled(choices.size, Slot.idle), end: Int = choices.size
   var way = stages[end].cheapest()
   while end > 0 {
     invariant end == 0 or is_sound(way, choices, end, handover_minutes)
+    invariant end > 0 or way.beam == start
+    invariant is_flyable(way.beam, slots[end..], handover_minutes)
 
-    start = end - if way.slot() is :handover(_, _) { handover_minutes } else { 1 }
-    for minute in start..end { slots[minute] = way.slot() }
-    end = start
+    spec later = slots[end..]
+    begin = end - if way.slot() is :handover(_, _) { handover_minutes } else { 1 }
+    for minute in begin..end { slots[minute] = way.slot() }
+    prove slots[begin..][end - begin..] == later
+    prove is_flyable(way.from, slots[begin..], handover_minutes)
+    end = begin
     way = stages[end].way_to(way.from) else panic("a way began somewhere")
   }
 
