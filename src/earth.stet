@@ -1,4 +1,6 @@
 // Places on the Earth, which is taken to be a sphere.
+part proofs/earth
+
 import vectors { Vec3 }
 
 const radius_km = 6371.0
@@ -7,7 +9,9 @@ pub type Latitude = F64 where -90.0 <= it <= 90.0, "must be -90 to 90"
 pub type Longitude = F64 where -180.0 <= it <= 180.0, "must be -180 to 180"
 
 // A unit vector from the Earth's center, so the poles and the date line are nothing special.
+// The loose bounds are for proofs about rounding.
 pub type Point { vector: Vec3<F64> }
+  where -2.0 <= vector.x <= 2.0 and -2.0 <= vector.y <= 2.0 and -2.0 <= vector.z <= 2.0
 
 pub fn Point.at(latitude: Latitude, longitude: Longitude) -> Point {
   north = latitude.to_radians()
@@ -51,6 +55,7 @@ pub type RadiusKm = F64 where 1.0 <= it <= 10_000.0, "must be 1 to 10000"
 
 // `chord_squared` is the square of the straight distance from the center to the edge.
 pub type Circle { pub readonly center: Point, chord_squared: F64 }
+  where 1e-8 <= chord_squared <= 4.0
 
 pub fn Circle.new(center: Point, radius: RadiusKm) -> Circle {
   Circle { center, chord_squared: (2.0 * (radius / radius_km / 2.0).sin()).powi(2) }
@@ -76,14 +81,61 @@ pub fn Point.cell(self) -> Cell {
   (cell_index(@vector.x), cell_index(@vector.y), cell_index(@vector.z))
 }
 
+// The first and the last corner of a box of cells that's around the circle.
+fn Circle.box(self) -> (Cell, Cell) {
+  reach = @chord_squared.sqrt() + 1e-9  // The margin is for rounding.
+  Vec3 { x, y, z } = @center.vector
+  (
+    (cell_index(x - reach), cell_index(y - reach), cell_index(z - reach)),
+    (cell_index(x + reach), cell_index(y + reach), cell_index(z + reach)),
+  )
+}
+
+pub spec fn Circle.may_reach(self, cell: Cell) -> Bool {
+  (low, high) = @box()
+  low.0 <= cell.0 <= high.0 and low.1 <= cell.1 <= high.1 and low.2 <= cell.2 <= high.2
+}
+
+// However the numbers round, no point of a circle is outside its box.
+pub proof fn box_holds_circle(circle: Circle, point: Point) {
+  require circle.holds(point)
+  claim circle.may_reach(point.cell())
+
+  (center, place) = (circle.center.vector, point.vector)
+  offset = place - center
+  prove offset.x.abs() <= 5.0 and offset.y.abs() <= 5.0 and offset.z.abs() <= 5.0
+  each_axis_is_near(offset.x, offset.y, offset.z, circle.chord_squared)
+  is_within_reach(center.x, place.x, circle.chord_squared)
+  is_within_reach(center.y, place.y, circle.chord_squared)
+  is_within_reach(center.z, place.z, circle.chord_squared)
+}
+
 // Returns the cell of every point that the circle holds, and some others.
 pub fn Circle.cells(self) -> List<Cell> {
-  reach = @chord_squared.sqrt() + 1e-9  // The margin is for rounding.
-  center = @center.vector
+  claim every cell: Cell {
+    result.count_of(cell) == if @may_reach(cell) { 1 } else { 0 }
+  }
+
+  (low, high) = @box()
   var cells = List<Cell>()
-  for x in cell_index(center.x - reach)..=cell_index(center.x + reach) {
-    for y in cell_index(center.y - reach)..=cell_index(center.y + reach) {
-      for z in cell_index(center.z - reach)..=cell_index(center.z + reach) { cells.push((x, y, z)) }
+  for x in low.0..high.0 + 1 {
+    invariant every cell: Cell {
+      cells.count_of(cell) == if @may_reach(cell) and cell.0 < x { 1 } else { 0 }
+    }
+
+    for y in low.1..high.1 + 1 {
+      invariant every cell: Cell {
+        cells.count_of(cell)
+          == if @may_reach(cell) and (cell.0 < x or (cell.0 == x and cell.1 < y)) { 1 } else { 0 }
+      }
+
+      for z in low.2..high.2 + 1 {
+        invariant every cell: Cell {
+          cells.count_of(cell) == if @may_reach(cell) and cell < (x, y, z) { 1 } else { 0 }
+        }
+
+        cells.push((x, y, z))
+      }
     }
   }
 

@@ -23,3 +23,9 @@ test "the nearest place on a leg is abeam, or else at an end" {
   expect from.fraction_nearest(to, Point.at(0.0, -168.0)) == 1.0
   expect from.fraction_nearest(from, to) is none
 }
+
+test "the smallest and the largest circle end at their radius" {
+  (radius, inside, outside) = each((1.0, 0.0089, 0.0091), (10_000.0, 89.9, 90.0))
+  circle = Circle.new(Point.at(0.0, 0.0), radius)
+  expect circle.holds(Point.at(inside, 0.0)) and not circle.holds(Point.at(outside, 0.0))
+}

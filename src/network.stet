@@ -37,13 +37,39 @@ pub type Network {
   pub readonly handover_minutes: HandoverMinutes,
   nearby: Map<earth.Cell, List<BeamId>>,  // The beams that may reach into each cell, in order.
 }
+  claim every cell: earth.Cell { is_listing(@nearby.get(cell) else [], @beams, cell) }
+
+// Whether `ids` lists each of `beams` that may reach into a cell, in order.
+spec fn is_listing(ids: [BeamId], beams: [Beam], cell: earth.Cell) -> Bool {
+  (every j in 0..ids.size {
+    ids[j] < beams.size and every i in 0..j { ids[i] < ids[j] }
+  })
+    and every id: BeamId {
+      if id < beams.size and beams[id].footprint.may_reach(cell) { ids.has(id) }
+    }
+}
 
 pub fn Network.new(take beams: List<Beam>, handover_minutes: HandoverMinutes) -> Network {
   require beams.size <= max_beams
 
   var nearby = Map<earth.Cell, List<BeamId>>()
   for id, beam in beams {
-    for cell in beam.footprint.cells() { nearby.get_or_insert(cell, []).push(u16(id)) }
+    invariant every cell: earth.Cell { is_listing(nearby.get(cell) else [], beams[..id], cell) }
+
+    cells = beam.footprint.cells()
+    for done, cell in cells {
+      invariant every other: earth.Cell {
+        is_listing(
+          nearby.get(other) else [],
+          beams[..if cells[..done].has(other) { id + 1 } else { id }],
+          other,
+        )
+      }
+
+      prove cells[..done + 1].count_of(cell) <= cells.count_of(cell)
+      prove not cells[..done].has(cell)
+      nearby.get_or_insert(cell, []).push(u16(id))
+    }
   }
 
   Network { beams, handover_minutes, nearby }
@@ -86,14 +112,44 @@ pub fn Network.is_inside(self, beam: BeamId, route: Route, minute: Int) -> Bool 
   beam < @beams.size and @beams[beam].holds_all(route.corners(minute))
 }
 
+pub spec fn offers(covers: [Cover], beam: BeamId) -> Bool {
+  any cover in covers { cover.beam == beam }
+}
+
+pub spec fn is_in_order(covers: [Cover]) -> Bool {
+  every j in 0..covers.size {
+    every i in 0..j { covers[i].beam < covers[j].beam }
+  }
+}
+
 // Returns the beams that cover the flight in one minute, in the order of their ids.
 pub fn Network.covers(self, route: Route, minute: Int) -> List<Cover> {
   claim every cover in result { @is_inside(cover.beam, route, minute) }
+  claim every beam: BeamId {
+    if @is_inside(beam, route, minute) { offers(result, beam) }
+  }
+
+  claim is_in_order(result)
 
   corners = route.corners(minute)
+  prove every beam in @beams {
+    if beam.holds_all(corners) { beam.footprint.may_reach(corners[0].cell()) }
+  } by {
+    earth.box_holds_circle(beam.footprint, corners[0])
+  }
+
   candidates = @nearby.get(corners[0].cell()) else return []
   var covers = List<Cover>()
-  for id in candidates {
+  for done, id in candidates {
+    invariant is_in_order(covers)
+    invariant every cover in covers {
+      every later in candidates[done..] { cover.beam < later }
+    }
+
+    invariant every seen in candidates[..done] {
+      if @beams[seen].holds_all(corners) { offers(covers, seen) }
+    }
+
     beam = @beams[id]
     if not beam.holds_all(corners) { continue }
     var farthest = 0.0

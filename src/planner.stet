@@ -1,7 +1,7 @@
 // Chooses a flight's beams. It's a shortest path through the minutes, in which the state at the end
 // of each minute is the beam that the flight is on, if any.
 import ./booking { Slot }
-import ./network { BeamId, Cover, HandoverMinutes }
+import ./network { BeamId, Cover, HandoverMinutes, offers }
 
 // Costs are compared field by field, so no number of handovers outweighs a lost minute. A join is a
 // handover, or a connection after a gap. `off_center` settles ties, and so puts a handover in the
@@ -48,10 +48,6 @@ fn Stage.cheapest(self) -> Way {
 fn keep_cheaper(edit best: Way?, way: Way) {
   if best is some(known) and known.cost <= way.cost { return }
   best = way
-}
-
-pub spec fn offers(covers: [Cover], beam: BeamId) -> Bool {
-  any cover in covers { cover.beam == beam }
 }
 
 // Whether a slot holds only beams that are among `covers`.

@@ -56,6 +56,8 @@ pub fn Route.position(self, time: Moment) -> Point {
 // Returns where the flight begins a minute, each place where it turns, and where it ends the
 // minute.
 pub fn Route.corners(self, minute: Int) -> List<Point> {
+  claim result.size >= 2
+
   start = minutes.start_of(minute)
   end = start + 1m
   var corners: List<Point> = [@position(start)]
