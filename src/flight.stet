@@ -4,7 +4,7 @@ import ./booking { Booking, Demand, Slot }
 import ./course { Course }
 import ./ledger { Bookings }
 import ./minutes { Minute }
-import ./network { BeamId, Cover, Network }
+import ./network { BeamId, Cover, Network, is_in_order }
 import ./outages { Outage }
 import ./planner
 import ./route { Route, Waypoint }
@@ -119,6 +119,7 @@ fn Flight.best_rest(self, network: Network, booking: Booking) -> List<Slot> {
   var choices = List<List<Cover>>()
   for minute in first..@course.expected.last_minute() + 1 {
     invariant choices.size == minute - first
+    invariant every covers in choices { is_in_order(covers) }
     invariant every i, covers in choices {
       every cover in covers { network.is_inside(cover.beam, @course.expected, first + i) }
     }
@@ -132,6 +133,7 @@ fn Flight.best_rest(self, network: Network, booking: Booking) -> List<Slot> {
 // Returns the beams that the flight is inside for a whole minute, and that have room for it.
 fn Flight.choices_in(self, network: Network, minute: Int) -> List<Cover> {
   claim every cover in result { network.is_inside(cover.beam, @course.expected, minute) }
+  claim is_in_order(result)
 
   if minute < @course.expected.first_minute() { return [] }
   network.covers(@course.expected, minute)
