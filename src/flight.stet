@@ -26,6 +26,11 @@ pub unique type Flight {
   last_seen: Moment? = none,
   now: Moment,  // This never goes back, so setting the clock back can't reopen the past.
 } cleanup Bookings.close(name)
+  // No position is taken as made in the future.
+  claim if @last_seen is some(time) { time <= @now }
+  claim every method {
+    @now >= old @now and @name == old @name and @latest_arrival == old @latest_arrival
+  }
 
 pub type News = delay(Duration) | diversion(List<Waypoint>) | position(Waypoint)
 
@@ -36,6 +41,21 @@ pub fn Flight.open(
   take route: Route,
   now: Moment,
 ) -> Flight {
+  claim before Bookings.open(opened, units, start) {
+    opened == name and units == demand and start == minutes.containing(now) + 1
+  }
+
+  // A call that's refused can't revise the flight of the call that has its name.
+  claim before Bookings.revise(revised, minute, _) {
+    revised == name and minute == minutes.containing(now) and Bookings.open returned true
+  }
+
+  claim if succeeds {
+    result.name == name and result.now == now and identical(result.course.expected, route)
+  }
+
+  claim succeeds == Bookings.open returned true
+
   latest_arrival = now + 1m * horizon_minutes
   if route.arrival() > latest_arrival { fail Rejection.too_far_ahead }
   if not Bookings.open(name, demand, minutes.containing(now) + 1) { fail Rejection.in_use }
@@ -46,6 +66,17 @@ pub fn Flight.open(
 
 // Plans the rest of the flight again. If this fails, the course and the plan stay as they were.
 pub fn Flight.revise(edit self, network: Network, news: News, clock: Moment) {
+  claim @now == max(old @now, clock)
+  claim before Bookings.revise(name, minute, _) {
+    name == old @name and minute == minutes.containing(max(old @now, clock))
+  }
+
+  claim if fails {
+    identical(@course, old @course) and @last_seen == old @last_seen
+  }
+
+  claim succeeds == Bookings.revise called
+
   @now = max(@now, clock)
   var last_seen = @last_seen
   course = match news {
@@ -67,6 +98,15 @@ pub fn Flight.revise(edit self, network: Network, news: News, clock: Moment) {
 // Takes up capacity that other flights have freed, but only if that wins back a lost minute.
 // Returns whether the plan changed.
 pub fn Flight.improve(edit self, network: Network, clock: Moment) -> Bool {
+  claim @now == max(old @now, clock)
+  claim identical(@course, old @course) and @last_seen == old @last_seen
+  claim before Bookings.revise(name, minute, _) {
+    name == old @name and minute == minutes.containing(max(old @now, clock))
+  }
+
+  // The caller is told of every change.
+  claim result == Bookings.revise called
+
   @now = max(@now, clock)
   if @outages(network).all(outage => outage.causes == [:no_coverage]) { return false }
 
@@ -78,6 +118,10 @@ pub fn Flight.improve(edit self, network: Network, clock: Moment) -> Bool {
 }
 
 fn Flight.time_of(self, report: Waypoint) -> Moment {
+  claim succeeds
+    == (@now - 1h <= report.time <= @now + 1m and report.time >= (@last_seen else report.time))
+  claim if succeeds { result == min(report.time, @now) }
+
   if report.time > @now + max_clock_skew { fail Rejection.future_position }
   if report.time < @now - max_position_age { fail Rejection.stale_position }
   if @last_seen is some(last) and report.time < last { fail Rejection.stale_position }

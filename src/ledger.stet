@@ -23,6 +23,8 @@ pub type Ledger {
     @loads.of(beam, minute) == booked(@bookings, beam, minute)
   }
 
+  claim every method { @capacities == old @capacities }
+
 spec fn booked(bookings: Map<Text, Booking>, beam: BeamId, minute: Int) -> Int {
   bookings.values().sum(booking => booking.units(beam, minute))
 }
@@ -37,6 +39,7 @@ pub fn Ledger.booking(self, flight: Str) -> Booking? { @bookings.get(flight) }
 pub fn Ledger.open(edit self, flight: Str, demand: Demand, start: Minute) -> Bool {
   claim never panics
   claim result == not (old @bookings).has(flight)
+  claim if result { @bookings.get(flight) == Booking { demand, start } }
   claim every other: Text {
     (result and other == flight) or @bookings.get(other) == (old @bookings).get(other)
   }

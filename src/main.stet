@@ -7,6 +7,7 @@ import net
 import tasks
 import server/config
 import server/listener
+import ./flight
 import ./ledger { Bookings, Ledger }
 import ./network { Network }
 import ./talk
@@ -15,6 +16,15 @@ data Options is cli.Cli {
   listen: net.Address,  // where calls connect
   beams: cli.File,      // the JSON file that lists the beams
 }
+
+// A flight's booking is only changed by its own Flight, whose methods say how.
+claim never uses Bookings.open except [flight.Flight.open]
+
+claim never uses Bookings.revise except [
+  flight.Flight.open,
+  flight.Flight.revise,
+  flight.Flight.improve,
+]
 
 // The exit code is 2 for a bad setting, and 1 for any other failure.
 fn main() {
