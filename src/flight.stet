@@ -34,6 +34,20 @@ pub unique type Flight {
 
 pub type News = delay(Duration) | diversion(List<Waypoint>) | position(Waypoint)
 
+// Whether the ledger took the flight's latest plan, and so was left with a booking that holds only
+// beams that the flight is inside, in every minute that isn't settled.
+spec fn Flight.is_booked_inside(self, network: Network) -> Bool {
+  last Bookings.booking(@name) returned some(was)
+    and last Bookings.revise(@name, @minute(), rest) returned true
+    and if was.revised(@minute(), rest) returns left {
+      every minute: Int, beam: BeamId {
+        if minute >= was.first_open(@minute()) and left.slot_at(minute).holds(beam) {
+          network.is_inside(beam, @course.expected, minute)
+        }
+      }
+    }
+}
+
 pub fn Flight.open(
   network: Network,
   name: Str,
@@ -55,6 +69,7 @@ pub fn Flight.open(
   }
 
   claim succeeds == Bookings.open returned true
+  claim if succeeds { result.is_booked_inside(network) }
 
   latest_arrival = now + 1m * horizon_minutes
   if route.arrival() > latest_arrival { fail Rejection.too_far_ahead }
@@ -76,6 +91,7 @@ pub fn Flight.revise(edit self, network: Network, news: News, clock: Moment) {
   }
 
   claim succeeds == Bookings.revise called
+  claim if succeeds { @is_booked_inside(network) }
 
   @now = max(@now, clock)
   var last_seen = @last_seen
@@ -106,6 +122,7 @@ pub fn Flight.improve(edit self, network: Network, clock: Moment) -> Bool {
 
   // The caller is told of every change.
   claim result == Bookings.revise called
+  claim if result { @is_booked_inside(network) }
 
   @now = max(@now, clock)
   if @outages(network).all(outage => outage.causes == [:no_coverage]) { return false }

@@ -108,9 +108,14 @@ fn from_file(file: BeamFile) -> Network {
 pub data Cover { beam: BeamId, off_center: u16 }
 
 // Whether a flight is inside a beam at the start and end of a minute, and at each turn between.
-pub fn Network.is_inside(self, beam: BeamId, route: Route, minute: Int) -> Bool {
-  beam < @beams.size and @beams[beam].holds_all(route.corners(minute))
+pub spec fn Network.is_inside(self, beam: BeamId, route: Route, minute: Int) -> Bool {
+  beam < @beams.size
+    and known_corners(route, minute) is some(corners)
+    and every corner in corners { @beams[beam].footprint.holds(corner) }
 }
+
+// To a proof, this is none if working the corners out would panic.
+fn known_corners(route: Route, minute: Int) -> List<Point>? { route.corners(minute) }
 
 pub spec fn offers(covers: [Cover], beam: BeamId) -> Bool {
   any cover in covers { cover.beam == beam }

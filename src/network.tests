@@ -72,7 +72,8 @@ test "looking only at nearby beams misses none" {
   for _ in 0..2000 {
     (lon, lat) = (rng.float() * 360.0 - 180.0, rng.float() * 180.0 - 90.0)
     route = Route.new([waypoint(0.0, lon, lat), waypoint(1.0, lon, lat)])
-    inside = List.filled_by(300, id => u16(id)).filter(id => network.is_inside(id, route, 0))
+    inside =
+      List.filled_by(300, id => u16(id)).filter(id => network.beams[id].holds_all(route.corners(0)))
     expect covering(network, route, 0) == inside
   }
 }
