@@ -54,6 +54,8 @@ pub fn Booking.first_open(self, now: Minute) -> Int {
     if @is_settled(minute, now) { minute < result }
   }
 
+  claim every minute in @start..result { @is_settled(minute, now) }
+
   current = @slot_at(now)
   var open = max(now + 1, @start)
   while current is :handover(_, _) and @slot_at(open) == current { open += 1 }

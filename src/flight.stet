@@ -4,7 +4,7 @@ import ./booking { Booking, Demand, Slot }
 import ./course { Course }
 import ./ledger { Bookings }
 import ./minutes { Minute }
-import ./network { BeamId, Cover, Network, is_in_order }
+import ./network { BeamId, Cover, Network, is_in_order, offers }
 import ./outages { Outage }
 import ./planner
 import ./route { Route, Waypoint }
@@ -48,6 +48,44 @@ spec fn Flight.is_booked_inside(self, network: Network) -> Bool {
     }
 }
 
+// Whether the ledger took the flight's latest plan, and it's the best for the minutes that aren't
+// settled.
+spec fn Flight.is_booked_best(self, network: Network) -> Bool {
+  last Bookings.booking(@name) returned some(was)
+    and last Bookings.revise(@name, @minute(), rest) returned true
+    and @is_best_rest(network, was, rest)
+}
+
+// Whether `rest` runs to the flight's arrival, can be flown, and is as good as any other such plan.
+spec fn Flight.is_best_rest(self, network: Network, was: Booking, rest: [Slot]) -> Bool {
+  first = was.first_open(@minute())
+  on = was.slot_at(first - 1).ends_on()
+  rest.size == max(@course.expected.last_minute() + 1 - first, 0)
+    and planner.is_flyable(on, rest, network.handover_minutes)
+    and every other: List<Slot> {
+      if other.size == rest.size
+          and planner.is_flyable(on, other, network.handover_minutes)
+          and @may_hold_all(network, first, other) {
+        planner.is_as_good(on, rest, other)
+      }
+    }
+}
+
+spec fn Flight.may_hold_all(self, network: Network, first: Int, slots: [Slot]) -> Bool {
+  every i, slot in slots {
+    every beam: BeamId {
+      if slot.holds(beam) { @may_hold(network, beam, first + i) }
+    }
+  }
+}
+
+// A beam that the flight is inside counts as free unless the ledger has said that it's too full.
+spec fn Flight.may_hold(self, network: Network, beam: BeamId, minute: Int) -> Bool {
+  minute >= @course.expected.first_minute()
+    and network.is_inside(beam, @course.expected, minute)
+    and Bookings.has_room(@name, beam, minute) never returned false
+}
+
 pub fn Flight.open(
   network: Network,
   name: Str,
@@ -70,6 +108,7 @@ pub fn Flight.open(
 
   claim succeeds == Bookings.open returned true
   claim if succeeds { result.is_booked_inside(network) }
+  claim if succeeds { result.is_booked_best(network) } except [Bookings.revise]
 
   latest_arrival = now + 1m * horizon_minutes
   if route.arrival() > latest_arrival { fail Rejection.too_far_ahead }
@@ -92,6 +131,7 @@ pub fn Flight.revise(edit self, network: Network, news: News, clock: Moment) {
 
   claim succeeds == Bookings.revise called
   claim if succeeds { @is_booked_inside(network) }
+  claim if succeeds { @is_booked_best(network) } except [Bookings.revise]
 
   @now = max(@now, clock)
   var last_seen = @last_seen
@@ -123,6 +163,7 @@ pub fn Flight.improve(edit self, network: Network, clock: Moment) -> Bool {
   // The caller is told of every change.
   claim result == Bookings.revise called
   claim if result { @is_booked_inside(network) }
+  claim if result { @is_booked_best(network) } except [Bookings.revise]
 
   @now = max(@now, clock)
   if @outages(network).all(outage => outage.causes == [:no_coverage]) { return false }
@@ -176,6 +217,8 @@ fn Flight.best_rest(self, network: Network, booking: Booking) -> List<Slot> {
     }
   }
 
+  claim @is_best_rest(network, booking, result)
+
   first = booking.first_open(@minute())
   var choices = List<List<Cover>>()
   for minute in first..@course.expected.last_minute() + 1 {
@@ -185,7 +228,19 @@ fn Flight.best_rest(self, network: Network, booking: Booking) -> List<Slot> {
       every cover in covers { network.is_inside(cover.beam, @course.expected, first + i) }
     }
 
+    invariant every i, covers in choices {
+      every beam: BeamId {
+        if @may_hold(network, beam, first + i) { offers(covers, beam) }
+      }
+    }
+
     choices.push(@choices_in(network, minute))
+  }
+
+  prove every other: List<Slot> {
+    if other.size == choices.size and @may_hold_all(network, first, other) {
+      every i, slot in other { planner.allows(choices[i], slot) }
+    }
   }
 
   planner.plan(booking.slot_at(first - 1).ends_on(), choices, network.handover_minutes)
@@ -194,6 +249,10 @@ fn Flight.best_rest(self, network: Network, booking: Booking) -> List<Slot> {
 // Returns the beams that the flight is inside for a whole minute, and that have room for it.
 fn Flight.choices_in(self, network: Network, minute: Int) -> List<Cover> {
   claim every cover in result { network.is_inside(cover.beam, @course.expected, minute) }
+  claim every beam: BeamId {
+    if @may_hold(network, beam, minute) { offers(result, beam) }
+  }
+
   claim is_in_order(result)
 
   if minute < @course.expected.first_minute() { return [] }
