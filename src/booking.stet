@@ -34,6 +34,13 @@ pub fn Booking.slot_at(self, minute: Int) -> Slot {
 
 pub fn Booking.held_minutes(self) -> Int { @slots.count(slot => slot is not :idle) }
 
+// The slots from some minute to the booking's end.
+pub spec fn Booking.slots_from(self, minute: Int) -> [Slot] {
+  @slots[min(max(minute - @start, 0), @slots.size)..]
+}
+
+pub spec fn held_in(slots: [Slot]) -> Int { slots.count(slot => slot is not :idle) }
+
 // The units of a beam that this booking holds in a minute.
 pub fn Booking.units(self, beam: BeamId, minute: Int) -> Int {
   if @slot_at(minute).holds(beam) { @demand } else { 0 }
@@ -75,7 +82,14 @@ pub fn Booking.revised(self, now: Minute, rest: [Slot]) -> Booking {
 
   claim every i, slot in rest { result.slot_at(@first_open(now) + i) == slot }
   claim result.end() == @first_open(now) + rest.size
+  claim result.held_minutes() - @held_minutes()
+    == held_in(rest) - held_in(@slots_from(@first_open(now)))
 
   settled = List.filled_by(@first_open(now) - @start, i => @slot_at(@start + i))
+  spec kept = min(settled.size, @slots.size)
+  prove settled[..kept] == @slots[..kept]
+  prove held_in(settled[kept..]) == 0
+  prove held_in(settled) == held_in(settled[..kept]) + held_in(settled[kept..])
+  prove held_in(@slots) == held_in(@slots[..kept]) + held_in(@slots[kept..])
   Booking { ..self, slots: settled + rest }
 }

@@ -1,6 +1,8 @@
 // One flight, for as long as its call lasts. Nothing here waits, so no other call can book anything
 // between the making of a plan and its entry in the ledger.
-import ./booking { Booking, Demand, Slot }
+part flight_terms, proofs/flight
+
+import ./booking { Booking, Demand, Slot, held_in }
 import ./course { Course }
 import ./ledger { Bookings }
 import ./minutes { Minute }
@@ -33,58 +35,6 @@ pub unique type Flight {
   }
 
 pub type News = delay(Duration) | diversion(List<Waypoint>) | position(Waypoint)
-
-// Whether the ledger took the flight's latest plan, and so was left with a booking that holds only
-// beams that the flight is inside, in every minute that isn't settled.
-spec fn Flight.is_booked_inside(self, network: Network) -> Bool {
-  last Bookings.booking(@name) returned some(was)
-    and last Bookings.revise(@name, @minute(), rest) returned true
-    and if was.revised(@minute(), rest) returns left {
-      every minute: Int, beam: BeamId {
-        if minute >= was.first_open(@minute()) and left.slot_at(minute).holds(beam) {
-          network.is_inside(beam, @course.expected, minute)
-        }
-      }
-    }
-}
-
-// Whether the ledger took the flight's latest plan, and it's the best for the minutes that aren't
-// settled.
-spec fn Flight.is_booked_best(self, network: Network) -> Bool {
-  last Bookings.booking(@name) returned some(was)
-    and last Bookings.revise(@name, @minute(), rest) returned true
-    and @is_best_rest(network, was, rest)
-}
-
-// Whether `rest` runs to the flight's arrival, can be flown, and is as good as any other such plan.
-spec fn Flight.is_best_rest(self, network: Network, was: Booking, rest: [Slot]) -> Bool {
-  first = was.first_open(@minute())
-  on = was.slot_at(first - 1).ends_on()
-  rest.size == max(@course.expected.last_minute() + 1 - first, 0)
-    and planner.is_flyable(on, rest, network.handover_minutes)
-    and every other: List<Slot> {
-      if other.size == rest.size
-          and planner.is_flyable(on, other, network.handover_minutes)
-          and @may_hold_all(network, first, other) {
-        planner.is_as_good(on, rest, other)
-      }
-    }
-}
-
-spec fn Flight.may_hold_all(self, network: Network, first: Int, slots: [Slot]) -> Bool {
-  every i, slot in slots {
-    every beam: BeamId {
-      if slot.holds(beam) { @may_hold(network, beam, first + i) }
-    }
-  }
-}
-
-// A beam that the flight is inside counts as free unless the ledger has said that it's too full.
-spec fn Flight.may_hold(self, network: Network, beam: BeamId, minute: Int) -> Bool {
-  minute >= @course.expected.first_minute()
-    and network.is_inside(beam, @course.expected, minute)
-    and Bookings.has_room(@name, beam, minute) never returned false
-}
 
 pub fn Flight.open(
   network: Network,
@@ -162,16 +112,60 @@ pub fn Flight.improve(edit self, network: Network, clock: Moment) -> Bool {
 
   // The caller is told of every change.
   claim result == Bookings.revise called
+  claim result or @has_nothing_to_win(network) except [Bookings.revise]
   claim if result { @is_booked_inside(network) }
   claim if result { @is_booked_best(network) } except [Bookings.revise]
 
   @now = max(@now, clock)
-  if @outages(network).all(outage => outage.causes == [:no_coverage]) { return false }
-
   booking = @booking()
+  if @is_served_wherever_covered(network, booking) { return false }
+
   rest = @best_rest(network, booking)
+  prove every other: List<Slot> {
+    if @is_possible_rest(network, booking, other) { held_in(other) <= held_in(rest) }
+  } by {
+    held_or_lost(other)
+    held_or_lost(rest)
+  }
+
   if booking.revised(@minute(), rest).held_minutes() <= booking.held_minutes() { return false }
   @book(rest)
+  true
+}
+
+// This is a quick way to tell that there's nothing to win back.
+fn Flight.is_served_wherever_covered(self, network: Network, booking: Booking) -> Bool {
+  spec first = booking.first_open(@minute())
+  claim if result {
+    every other: List<Slot> {
+      if @is_possible_rest(network, booking, other) {
+        held_in(other) <= held_in(booking.slots_from(first))
+      }
+    }
+  }
+
+  found = @outages_in(network, booking)
+  if not found.all(outage => outage.causes == [:no_coverage]) { return false }
+  prove every minute: Int, beam: BeamId {
+    if first <= minute <= @course.expected.last_minute() and @may_hold(network, beam, minute) {
+      not outages.includes(found, minute) and booking.slot_at(minute) is not :idle
+    }
+  }
+
+  prove every other: List<Slot> {
+    if @is_possible_rest(network, booking, other) {
+      held_in(other) <= held_in(booking.slots_from(first))
+    }
+  } by {
+    prove every i, slot in other {
+      if slot.ends_on() is some(beam) {
+        slot.holds(beam) and booking.slot_at(first + i) is not :idle
+      }
+    }
+
+    holds_no_more(other, booking.slots_from(first))
+  }
+
   true
 }
 
@@ -190,11 +184,13 @@ pub fn Flight.booking(self) -> Booking {
   Bookings.booking(@name) else panic("a Flight is in the ledger")
 }
 
-pub fn Flight.outages(self, network: Network) -> List<Outage> {
+pub fn Flight.outages(self, network: Network) -> List<Outage> { @outages_in(network, @booking()) }
+
+fn Flight.outages_in(self, network: Network, booking: Booking) -> List<Outage> {
   outages.find(
     network,
     @course.expected,
-    @booking(),
+    booking,
     @minute(),
     (beam, minute) => Bookings.has_room(@name, beam, minute),
   )

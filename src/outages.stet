@@ -13,12 +13,48 @@ pub type Cause =
 // An unbroken run of minutes without service, which ends just before `until`.
 pub data Outage { from: Int, until: Int, causes: List<Cause> }
 
-spec fn includes(outages: [Outage], minute: Int) -> Bool {
+pub spec fn includes(outages: [Outage], minute: Int) -> Bool {
   any outage in outages { outage.from <= minute < outage.until }
 }
 
-// A flight has service in a minute if it holds a beam, and is inside each beam that it holds.
+// Whether an outage in which the flight is ever inside a beam has a cause besides `no_coverage`.
+pub spec fn Outage.admits_coverage(self, network: Network, route: Route) -> Bool {
+  every minute in @from..@until {
+    if is_covered(network, route, minute) {
+      any cause in @causes { cause is not :no_coverage }
+    }
+  }
+}
+
+spec fn is_covered(network: Network, route: Route, minute: Int) -> Bool {
+  any beam: BeamId { network.is_inside(beam, route, minute) }
+}
+
+// Whether the call has to be warned of a minute: it's in the flight and in the plan, it isn't over,
+// and the flight holds no beam in it, or holds one that it isn't inside.
+pub spec fn is_lost(
+  network: Network,
+  route: Route,
+  booking: Booking,
+  now: Minute,
+  minute: Int,
+) -> Bool {
+  slot = booking.slot_at(minute)
+  now <= minute
+    and booking.start <= minute
+    and route.first_minute() <= minute <= route.last_minute()
+    and (slot is :idle or any beam: BeamId {
+      slot.holds(beam) and not network.is_inside(beam, route, minute)
+    })
+}
+
 fn has_service(network: Network, route: Route, booking: Booking, minute: Int) -> Bool {
+  spec slot = booking.slot_at(minute)
+  claim result
+    == (slot is not :idle and every beam: BeamId {
+      if slot.holds(beam) { network.is_inside(beam, route, minute) }
+    })
+
   corners = route.corners(minute)
   match booking.slot_at(minute) {
     :idle => false
@@ -39,17 +75,19 @@ pub fn find(
 ) -> List<Outage> {
   // There's a warning for each minute to come that the flight has no service in, and for no other.
   claim every minute: Int {
-    includes(result, minute)
-      == (now <= minute
-        and booking.start <= minute
-        and route.first_minute() <= minute <= route.last_minute()
-        and not has_service(network, route, booking, minute))
+    includes(result, minute) == is_lost(network, route, booking, now, minute)
   }
+
+  claim every outage in result { outage.admits_coverage(network, route) }
 
   var outages = List<Outage>()
   first = max(now, max(booking.start, route.first_minute()))
   for minute in first..route.last_minute() + 1 {
     invariant every outage in outages { outage.from <= outage.until }
+    invariant every outage in outages { outage.admits_coverage(network, route) }
+    invariant every other: Int {
+      includes(outages, other) == (other < minute and is_lost(network, route, booking, now, other))
+    }
 
     if has_service(network, route, booking, minute) { continue }
     cause: Cause = if booking.slot_at(minute) is :idle {
@@ -70,6 +108,8 @@ fn why_idle(
   minute: Int,
   has_room: fn(BeamId, Int) -> Bool,
 ) -> Cause {
+  claim (result is :no_coverage) == not is_covered(network, route, minute)
+
   covers = network.covers(route, minute)
   if covers.is_empty() { return :no_coverage }
   if covers.any(cover => has_room(cover.beam, minute)) { :switching } else { :no_capacity }
