@@ -1,12 +1,12 @@
 // The messages of a call. Each is a JSON object on a line of its own, and "type" says which it is.
 import json { Json }
 import time { Timestamp }
-import ./booking { Booking, Demand }
+import ./booking { Booking, Demand, Slot }
 import ./earth { Point }
 import ./flight
 import ./minutes
 import ./network { Network }
-import ./outages { Cause, Outage }
+import ./outages { Cause, Outage, includes }
 import ./route
 
 pub type FlightName = Text
@@ -59,37 +59,132 @@ pub fn parse(line: [u8]) -> Request {
   }
 }
 
-pub fn Reply.line(self) -> Text { json.encode(self) + "\n" }
+pub fn Reply.line(self) -> Text {
+  claim any encoded: Text { json.spells(encoded, self) and result == encoded + "\n" }
+
+  json.encode(self) + "\n"
+}
+
+// A Timestamp ends with the year 9999, so the claims are about the minutes from 1970 until then.
+pub spec fn is_dated(minute: Int) -> Bool { 0 <= minute < 4_223_371_680 }
+
+spec fn is_between(minute: Int, from: Timestamp, until: Timestamp) -> Bool {
+  from.to_parts().0 <= minute * 60 < until.to_parts().0
+}
+
+pub spec fn Plan.warns_of(self, minute: Int) -> Bool {
+  any warning in @warnings { is_between(minute, warning.from, warning.until) }
+}
+
+// Whether the steps have one for each minute in which a booking holds a beam, and say nothing else.
+pub spec fn shows(steps: [Step], network: Network, booking: Booking) -> Bool {
+  every minute: Int {
+    if is_dated(minute) { shows_at(steps, network, booking.slot_at(minute), minute) }
+  }
+}
+
+spec fn shows_at(steps: [Step], network: Network, slot: Slot, minute: Int) -> Bool {
+  (slot is :idle or any step in steps { is_between(minute, step.from, step.until) })
+    and every step in steps {
+      if is_between(minute, step.from, step.until) { step.names(network, slot) }
+    }
+}
+
+spec fn Step.names(self, network: Network, slot: Slot) -> Bool {
+  match slot {
+    :idle => false
+    :on(beam) => is_named(network, beam, @beam) and @handover_to is none
+    :handover(from, to) =>
+      is_named(network, from, @beam) and @handover_to is some(name) and is_named(network, to, name)
+  }
+}
+
+spec fn is_named(network: Network, beam: Int, name: Str) -> Bool {
+  network.beams.get(beam) is some(found) and found.name == name
+}
 
 pub fn plan_of(network: Network, booking: Booking, outages: [Outage]) -> Plan {
+  claim shows(result.steps, network, booking)
+  claim every minute: Int {
+    if is_dated(minute) { result.warns_of(minute) == includes(outages, minute) }
+  }
+
+  claim result.warnings.size == outages.size
+    and every i, outage in outages { result.warnings[i].causes == outage.causes }
+
   warnings = outages.map(outage => Warning {
     from: timestamp(outage.from),
     until: timestamp(outage.until),
     causes: outage.causes,
   })
 
+  prove every i, outage in outages {
+    every minute: Int {
+      if is_dated(minute) {
+        is_between(minute, warnings[i].from, warnings[i].until)
+          == (outage.from <= minute < outage.until)
+      }
+    }
+  }
+
   Plan { steps: steps_of(network, booking), warnings }
 }
 
+// Returns a step for each run of equal slots that aren't idle.
 fn steps_of(network: Network, booking: Booking) -> List<Step> {
-  var steps = List<Step>(), minute: Int = booking.start
-  for run in booking.slots.chunks_by(slot => slot) {
-    from = timestamp(minute)
-    minute += run.size
-    until = timestamp(minute)
-    match run[0] {
-      :idle => {}
-      :on(beam) => steps.push(Step { from, until, beam: network.beams[beam].name })
-      :handover(beam, to) => steps.push(Step {
-        from,
-        until,
-        beam: network.beams[beam].name,
-        handover_to: network.beams[to].name,
-      })
+  claim shows(result, network, booking)
+
+  var steps = List<Step>(), begin: Int = booking.start
+  for last in booking.start..booking.end() {
+    invariant booking.start <= begin <= last
+    invariant every minute in begin..last { booking.slot_at(minute) == booking.slot_at(last) }
+    invariant every minute: Int {
+      if is_dated(minute) {
+        shows_at(
+          steps,
+          network,
+          if minute < begin { booking.slot_at(minute) } else { :idle },
+          minute,
+        )
+      }
     }
+
+    slot = booking.slot_at(last)
+    if booking.slot_at(last + 1) == slot { continue }
+    if step_of(network, slot, begin, last + 1) is some(step) { steps.push(step) }
+    begin = last + 1
   }
 
   steps
 }
 
-fn timestamp(minute: Int) -> Timestamp { Timestamp.of(minutes.start_of(minute)) }
+fn step_of(network: Network, slot: Slot, begin: Int, end: Int) -> Step? {
+  claim (result is none) == (slot is :idle)
+  claim if result is some(step) {
+    step.names(network, slot) and every minute: Int {
+      if is_dated(minute) {
+        is_between(minute, step.from, step.until) == (begin <= minute < end)
+      }
+    }
+  }
+
+  (from, until) = (timestamp(begin), timestamp(end))
+  match slot {
+    :idle => none
+    :on(beam) => Step { from, until, beam: network.beams[beam].name }
+    :handover(beam, to) => Step {
+      from,
+      until,
+      beam: network.beams[beam].name,
+      handover_to: network.beams[to].name,
+    }
+  }
+}
+
+fn timestamp(minute: Int) -> Timestamp {
+  claim every other: Int {
+    if is_dated(other) { (other * 60 < result.to_parts().0) == (other < minute) }
+  }
+
+  Timestamp.of(minutes.start_of(minute))
+}
