@@ -22,7 +22,7 @@ pub type Rejection = in_use | too_far_ahead | stale_position | future_position
 
 // However a call ends, even in a panic, its Flight is dropped, and that frees its capacity.
 pub unique type Flight {
-  name: Text,
+  pub readonly name: Text,
   course: Course,
   latest_arrival: Moment,
   last_seen: Moment? = none,
@@ -144,7 +144,7 @@ fn Flight.is_served_wherever_covered(self, network: Network, booking: Booking) -
     }
   }
 
-  found = @outages_in(network, booking)
+  found = @outages(network, booking)
   if not found.all(outage => outage.causes == [:no_coverage]) { return false }
   prove every minute: Int, beam: BeamId {
     if first <= minute <= @course.expected.last_minute() and @may_hold(network, beam, minute) {
@@ -184,9 +184,14 @@ pub fn Flight.booking(self) -> Booking {
   Bookings.booking(@name) else panic("a Flight is in the ledger")
 }
 
-pub fn Flight.outages(self, network: Network) -> List<Outage> { @outages_in(network, @booking()) }
+// Returns the outages that the flight has with this booking, from the current minute on.
+pub fn Flight.outages(self, network: Network, booking: Booking) -> List<Outage> {
+  claim every minute: Int {
+    outages.includes(result, minute) == @loses(network, booking, minute)
+  }
 
-fn Flight.outages_in(self, network: Network, booking: Booking) -> List<Outage> {
+  claim every outage in result { outage.admits_coverage(network, @course.expected) }
+
   outages.find(
     network,
     @course.expected,

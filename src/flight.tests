@@ -14,7 +14,7 @@ type Action = open | close | delay | divert | report | improve | wait
 data Told { booking: Booking, route: Route, outages: List<Outage> }
 
 fn Flight.told(self, network: Network) -> Told {
-  Told { booking: @booking(), route: @course.expected, outages: @outages(network) }
+  Told { booking: @booking(), route: @course.expected, outages: @outages(network, @booking()) }
 }
 
 fn any_waypoint(edit rng: random.Rng, minute: F64) -> Waypoint {

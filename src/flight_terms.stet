@@ -65,3 +65,7 @@ spec fn Flight.may_hold(self, network: Network, beam: BeamId, minute: Int) -> Bo
     and network.is_inside(beam, @course.expected, minute)
     and Bookings.has_room(@name, beam, minute) never returned false
 }
+
+pub spec fn Flight.loses(self, network: Network, booking: Booking, minute: Int) -> Bool {
+  outages.is_lost(network, @course.expected, booking, @minute(), minute)
+}

@@ -5,6 +5,7 @@ import server/auth_throttle
 import server/config
 import server/listener
 import ./flight { Flight, News, Rejection }
+import ./ledger { Bookings }
 import ./network { Network }
 import ./protocol { Refusal, Reply }
 import ./route { BadRoute, Route }
@@ -31,8 +32,28 @@ pub fn handle_connection(
   network: Network,
   tokens: config.Tokens,
 ) {
+  // Each line that's sent is a reply's JSON, and each plan in one is what `current_plan` just gave.
+  claim before listener.Connection.send(_, bytes) {
+    last Reply.line returned line and bytes == line.bytes
+  }
+
+  claim before Reply.line(reply) {
+    if reply is :plan(plan) | :update(plan) { last current_plan returned plan }
+  }
+
+  // Whenever the booking has changed, the new plan is sent before the call waits for more.
+  claim before listener.Connection.wait_for_input_or(_, _, _, _) { has_sent_each_plan() }
+
   last = run_call(edit connection, network, tokens) catch Refusal(refusal) { Reply.error(refusal) }
   connection.send(last.line())
+}
+
+spec fn has_sent_each_plan() -> Bool {
+  (after Bookings.revise(_, _, _) returned _ { current_plan returned _ })
+    and (after current_plan(_, _) returned plan {
+      any Reply.line(reply) returned _ { reply == :plan(plan) or reply == :update(plan) }
+    })
+    and after Reply.line(_) returned _ { listener.Connection.send returned _ }
 }
 
 // Returns the call's last reply, which is sent once the flight has left the ledger.
@@ -91,7 +112,17 @@ fn answer(edit connection: listener.Connection, network: Network, edit flight: F
 }
 
 fn current_plan(network: Network, flight: Flight) -> protocol.Plan {
-  protocol.plan_of(network, flight.booking(), flight.outages(network))
+  // Its steps are the ledger's booking, and it warns of exactly the minutes that are lost.
+  claim last Bookings.booking(flight.name) returned some(booking)
+    and protocol.shows(result.steps, network, booking)
+    and every minute: Int {
+      if protocol.is_dated(minute) {
+        result.warns_of(minute) == flight.loses(network, booking, minute)
+      }
+    }
+
+  booking = flight.booking()
+  protocol.plan_of(network, booking, flight.outages(network, booking))
 }
 
 fn open_flight(
