@@ -1,5 +1,5 @@
 // One flight, for as long as its call lasts. Nothing here waits, so no other call can book anything
-// between the making of a plan and its entry in the ledger.
+// between the making of a plan and its entry in the ledger. `uses Bookings` keeps it that way.
 part flight_terms, proofs/flight
 
 import ./booking { Booking, Demand, Slot, held_in }
@@ -42,7 +42,7 @@ pub fn Flight.open(
   demand: Demand,
   take route: Route,
   now: Moment,
-) -> Flight {
+) -> Flight uses Bookings {
   claim before Bookings.open(opened, units, start) {
     opened == name and units == demand and start == minutes.containing(now) + 1
   }
@@ -69,7 +69,7 @@ pub fn Flight.open(
 }
 
 // Plans the rest of the flight again. If this fails, the course and the plan stay as they were.
-pub fn Flight.revise(edit self, network: Network, news: News, clock: Moment) {
+pub fn Flight.revise(edit self, network: Network, news: News, clock: Moment) uses Bookings {
   claim @now == max(old @now, clock)
   claim before Bookings.revise(name, minute, _) {
     name == old @name and minute == minutes.containing(max(old @now, clock))
@@ -103,7 +103,7 @@ pub fn Flight.revise(edit self, network: Network, news: News, clock: Moment) {
 
 // Takes up capacity that other flights have freed, but only if that wins back a lost minute.
 // Returns whether the plan changed.
-pub fn Flight.improve(edit self, network: Network, clock: Moment) -> Bool {
+pub fn Flight.improve(edit self, network: Network, clock: Moment) -> Bool uses Bookings {
   claim @now == max(old @now, clock)
   claim identical(@course, old @course) and @last_seen == old @last_seen
   claim before Bookings.revise(name, minute, _) {
