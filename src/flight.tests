@@ -261,3 +261,62 @@ test "the rules hold through random flights, and afterward all capacity is free"
     every minute in 0..500 { Bookings.has_room("last", u16(beam), minute) }
   }
 }
+
+// Places and times at the edges of what the protocol accepts. The minutes reach from the year 0 to
+// the year 9999, and the places include the poles, the date line, and opposite sides of the Earth.
+const odd_places = [
+  (0.0, 0.0),
+  (1e-13, 0.0),
+  (4.4966, 0.0),
+  (180.0, 0.0),
+  (-180.0, 1e-9),
+  (179.8, 0.0),
+  (0.0, 90.0),
+  (77.0, 90.0),
+  (0.0, -90.0),
+]
+
+const odd_offsets = [
+  -1_036_120_000.0, -61.0, -60.0, -0.5, 0.0, 0.0001, 1.0, 30.0, 90.0, 4320.0, 4_223_370_000.0,
+]
+
+fn odd_waypoint(edit rng: random.Rng, now: F64) -> Waypoint {
+  (longitude, latitude) = rng.choice(odd_places) else panic("no places")
+  waypoint(now + (rng.choice(odd_offsets) else panic("no offsets")), longitude, latitude)
+}
+
+fn odd_news(edit rng: random.Rng, now: F64) -> News {
+  match rng.below(4) {
+    0 => :delay(1m * (rng.choice([1, 60, horizon_minutes]) else panic("no delays")))
+    1 => :diversion(List.filled_by(rng.below(4), _ => odd_waypoint(edit rng, now)))
+    else => :position(odd_waypoint(edit rng, now))
+  }
+}
+
+test "odd news is either refused and changes nothing, or planned by the rules"
+    with Bookings = Ledger.new(List.filled(4, capacity)) {
+  network = equator_beams(longitudes, capacity)
+  var rng = random.new(1), refused = 0, planned = 0
+  for _ in 0..100 {
+    var now = 100.0
+    route = Route.new([waypoint(105.0, 0.0), waypoint(150.0, 9.0)])
+    var flight = Flight.open(network, "odd", 1, route, at(now))
+    for _ in 0..20 {
+      now += F64(rng.below(3))
+      (was, course, last_seen) = (flight.booking(), copy flight.course, flight.last_seen)
+      flight.revise(network, odd_news(edit rng, now), at(now)) catch _ {
+        expect flight.booking() == was and flight.course == course and flight.last_seen == last_seen
+        refused += 1
+        continue
+      }
+
+      told = flight.told(network)
+      expect told.booking.slots.size <= horizon_minutes
+      expect_flyable(told.booking.slots, network.handover_minutes)
+      expect_fair_revision(was, told, minutes.containing(at(now)))
+      planned += 1
+    }
+  }
+
+  expect refused > 500 and planned > 500
+}

@@ -493,6 +493,25 @@ test "a call has to begin with open and a known token" with scenarios {
   })
 }
 
+test "a name, a demand or a line that's over its limit is refused, as is an unknown field"
+    with scenarios {
+  with_server(() => {
+    expect send_last("a", open("x".repeat(65))) == ["error bad_message"]
+    expect send_last("b", open("BA1", 1_000_000_001)) == ["error bad_message"]
+    expect send_last("c", open("BA1").replace(`"demand"`, `"rank":1,"demand"`))
+      == ["error bad_message"]
+    expect send_last("d", " ".repeat(300_000) + open("BA1")) == ["error bad_message"]
+    expect send("e", open("x".repeat(64), 1_000_000_000)) == ["lost 09:10-10:20 no_capacity"]
+  })
+}
+
+test "a connection that opens no call is closed after a minute" with scenarios {
+  with_server(() => {
+    expect not write_bytes("a", "", 55s).is_closed()
+    expect write_bytes("a", "", 10s).is_closed()
+  })
+}
+
 test "a call may be silent for hours, and doesn't hold up a shutdown" with scenarios {
   with_server(() => {
     expect send("a", open("BA1")) == eastbound_plan
@@ -507,7 +526,8 @@ test "a call may be silent for hours, and doesn't hold up a shutdown" with scena
 }
 
 test "the server doesn't start without tokens, or with a bad beam file" with scenarios {
-  bad = three_beams.replace("500", "0")
+  (good_part, bad_part) = each(("500", "0"), (": 2,", ": 0,"), (": 2,", ": 11,"), (": 6", ": -1"))
+  bad = three_beams.replace(good_part, bad_part)
   scenarios.run(main, autostart: false, files: [("good", three_beams), ("bad", bad)], () => {
     expect run_command("--listen 127.0.0.1:8090 --beams good").exit_code == 2
     expect run_command("TOKENS=ops:{token} --listen 127.0.0.1:8090 --beams bad").exit_code == 2

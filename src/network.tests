@@ -82,4 +82,7 @@ test "a file with a repeated name or too many beams is refused" {
   expect network_of([entry("a", 0.0), entry("a", 50.0)]) fails error.Error { .. }
   expect network_of(List.filled_by(100, i => entry("b{i}", 0.0))).beams.size == 100
   expect network_of(List.filled_by(101, i => entry("b{i}", 0.0))) fails error.Error { .. }
+
+  far_apart = List.filled_by(10_001, i => entry("b{i}", F64(i) / 100.0, radius_km: 1.0))
+  expect network_of(far_apart) fails error.Error { .. }
 }
