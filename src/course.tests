@@ -59,6 +59,16 @@ test "a position at the gate changes nothing until the flight is overdue" {
   expect delayed.is_at(107.0, 0.05) and delayed.expected.arrival() == at(230.0)
 }
 
+test "the airport reaches 10 km from the route's start" {
+  expect eastbound().seen_at(waypoint(60.0, 0.089)).expected.departure() == at(100.0)
+  expect eastbound().seen_at(waypoint(60.0, 0.091)).expected.departure() == at(60.0)
+}
+
+test "a flight has departed from the very moment that it's due to" {
+  expect eastbound().delayed(30m, at(100.0) - 1us).expected.departure() == at(130.0)
+  expect eastbound().delayed(30m, at(100.0)).expected.departure() == at(100.0)
+}
+
 test "a delay holds a flight at its latest position, until the next one" {
   held = eastbound().seen_at(waypoint(120.0, 2.0)).delayed(30m, at(121.0))
   expect held.is_at(149.0, 2.0) and held.expected.arrival() == at(230.0)

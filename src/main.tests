@@ -237,6 +237,40 @@ test "flights that open at once don't overbook a beam" with scenarios {
   })
 }
 
+test "a beam carries exactly the capacity that the file gives it" with scenarios {
+  with_server(() => {
+    hold = [stop("09:10", 7.0), stop("09:20", 7.0)]
+    expect send("a", open("BA1", 7, hold)) == ["lost 09:10-09:20 no_capacity"]
+    expect send("b", open("BA2", 6, hold)) == ["09:10-09:20 middle"]
+    expect send("c", open("BA3", 1, hold)) == ["lost 09:10-09:20 no_capacity"]
+  })
+}
+
+test "north and south, and east and west, mean the same in a route as in the file" with scenarios {
+  beams = `{"beams": [{"name": "britain", "lat": 54, "lon": -3, "radius_km": 100, "capacity": 9}]}`
+  (lat, lon) = (each(54.0, -54.0), each(-3.0, 3.0))
+  with_beams(beams, () => {
+    expect send("a", open("BA1", 1, [stop("09:10", lon, lat), stop("09:20", lon, lat)]))
+      == if lat > 0.0 and lon < 0.0 {
+        ["09:10-09:20 britain"]
+      } else {
+        ["lost 09:10-09:20 no_coverage"]
+      }
+  })
+}
+
+test "a minute is open to change until its first second, and not after" with scenarios {
+  (pause, first_open) = each((28s, "09:01"), (30s, "09:02"))
+  with_server(() => {
+    wait(30s)  // This keeps the call's own timer from reading the clock first.
+    _ = send("b", open("BA2", 1, [stop("09:40", 0.0), stop("09:50", 0.0)]))
+    wait(pause)
+    hold = [stop("09:00", 0.0), stop("09:10", 0.0)]
+    expect send("b", divert(hold))[0] == "{first_open}-09:10 west"
+    expect send("c", open("BA3", 1, hold)) == ["{first_open}-09:10 west"]
+  })
+}
+
 test "a call that opens in the air is planned from the next minute" with scenarios {
   with_server(() => {
     expect send("a", open("BA1", 1, [stop("08:00", 0.0), stop("09:30", 1.0)]))
