@@ -89,7 +89,5 @@ pub fn Booking.revised(self, now: Minute, rest: [Slot]) -> Booking {
   spec kept = min(settled.size, @slots.size)
   prove settled[..kept] == @slots[..kept]
   prove held_in(settled[kept..]) == 0
-  prove held_in(settled) == held_in(settled[..kept]) + held_in(settled[kept..])
-  prove held_in(@slots) == held_in(@slots[..kept]) + held_in(@slots[kept..])
   Booking { ..self, slots: settled + rest }
 }

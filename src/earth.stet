@@ -103,7 +103,6 @@ pub proof fn box_holds_circle(circle: Circle, point: Point) {
 
   (center, place) = (circle.center.vector, point.vector)
   offset = place - center
-  prove offset.x.abs() <= 5.0 and offset.y.abs() <= 5.0 and offset.z.abs() <= 5.0
   each_axis_is_near(offset.x, offset.y, offset.z, circle.chord_squared)
   is_within_reach(center.x, place.x, circle.chord_squared)
   is_within_reach(center.y, place.y, circle.chord_squared)
@@ -119,16 +118,7 @@ pub fn Circle.cells(self) -> List<Cell> {
   (low, high) = @box()
   var cells = List<Cell>()
   for x in low.0..high.0 + 1 {
-    invariant every cell: Cell {
-      cells.count_of(cell) == if @may_reach(cell) and cell.0 < x { 1 } else { 0 }
-    }
-
     for y in low.1..high.1 + 1 {
-      invariant every cell: Cell {
-        cells.count_of(cell)
-          == if @may_reach(cell) and (cell.0 < x or (cell.0 == x and cell.1 < y)) { 1 } else { 0 }
-      }
-
       for z in low.2..high.2 + 1 {
         invariant every cell: Cell {
           cells.count_of(cell) == if @may_reach(cell) and cell < (x, y, z) { 1 } else { 0 }

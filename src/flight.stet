@@ -123,9 +123,6 @@ pub fn Flight.improve(edit self, network: Network, clock: Moment) -> Bool uses B
   rest = @best_rest(network, booking)
   prove every other: List<Slot> {
     if @is_possible_rest(network, booking, other) { held_in(other) <= held_in(rest) }
-  } by {
-    held_or_lost(other)
-    held_or_lost(rest)
   }
 
   if booking.revised(@minute(), rest).held_minutes() <= booking.held_minutes() { return false }

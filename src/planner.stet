@@ -55,7 +55,6 @@ fn Stage.cheapest(self) -> Way {
 
   var best = @idle
   for done, way in @on {
-    invariant best == @idle or (best is some(known) and @on.has(known))
     invariant if @idle is some(gap) { best is some(known) and known.cost <= gap.cost }
     invariant every seen in @on[..done] { best is some(known) and known.cost <= seen.cost }
 
@@ -147,8 +146,13 @@ pub fn plan(
     if start is none { Stage { idle: origin } } else { Stage { on: [origin] } },
   ]
   for done, _ in choices {
+    // There's a stage for the start, and one for each minute so far.
     invariant stages.size == done + 1 and stages[0].is_origin(start)
+
+    // Each way can be traced back to a plan that costs what the way says.
     invariant every end in 1..stages.size { is_sound(stages, end, choices, handover_minutes) }
+
+    // No cheaper move was passed over.
     invariant every end in 1..stages.size { is_complete(stages, end, choices, handover_minutes) }
 
     stages.push(next_stage(stages, choices, handover_minutes))
@@ -213,8 +217,6 @@ fn next_stage(stages: [Stage], choices: [List<Cover>], handover_minutes: Handove
     beats_moves_onto(stage.way_to(cover.beam), cover.beam, before, source, window)
   }
 
-  prove stage.has_gaps(before)
-  prove stage.has_stays(before, covers)
   proof if end >= handover_minutes {
     one_source_will_do(stage, before, earlier, source, covers, window)
   }
@@ -267,9 +269,7 @@ fn cheapest_to_leave(stage: Stage, window: [List<Cover>]) -> Way? {
   claim is_source(result, stage, stage.on, window)
 
   var best: Way? = none
-  for done, way in stage.on {
-    invariant is_source(best, stage, stage.on[..done], window)
-
+  for way in stage.on {
     if way.beam is some(beam) and cost_to_hold(beam, window) is some(off_center) {
       keep_cheaper(edit best, Way { ..way, cost: way.cost.plus(off_center: off_center) })
     }
@@ -324,7 +324,6 @@ fn trace_back(
     begin = end - if way.slot() is :handover(_, _) { handover_minutes } else { 1 }
     for minute in begin..end { slots[minute] = way.slot() }
     prove slots[begin..][end - begin..] == later
-    prove is_flyable(way.from, slots[begin..], handover_minutes)
     proof first_move(way.from, slots[begin..], end - begin)
     end = begin
     way = stages[end].way_to(way.from) else panic("a way began somewhere")

@@ -118,15 +118,6 @@ pub fn plan_of(network: Network, booking: Booking, outages: [Outage]) -> Plan {
     causes: outage.causes,
   })
 
-  prove every i, outage in outages {
-    every minute: Int {
-      if is_dated(minute) {
-        is_between(minute, warnings[i].from, warnings[i].until)
-          == (outage.from <= minute < outage.until)
-      }
-    }
-  }
-
   Plan { steps: steps_of(network, booking), warnings }
 }
 

@@ -16,7 +16,6 @@ proof fn is_within_reach(center: F64, place: F64, chord_squared: F64) {
   reach = chord_squared.sqrt() + 1e-9
   claim cell_index(center - reach) <= cell_index(place) <= cell_index(center + reach)
 
-  prove center - reach <= place
   prove place <= center + reach
   cells_are_in_order(center - reach, place)
   cells_are_in_order(place, center + reach)

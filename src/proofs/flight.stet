@@ -1,8 +1,6 @@
 // Lemmas about counting a plan's minutes.
 part of flight
 
-proof fn held_or_lost(slots: [Slot]) { claim held_in(slots) + planner.lost_in(slots) == slots.size }
-
 proof fn holds_no_more(slots: [Slot], others: [Slot]) {
   require every i, slot in slots {
     slot is :idle or (i < others.size and others[i] is not :idle)

@@ -186,18 +186,6 @@ proof fn one_source_will_do(
   }
 
   claim stage.has_handovers(earlier, window)
-
-  prove every to: BeamId {
-    if is_held(to, window) {
-      offers(covers, to) and beats_moves_onto(stage.way_to(to), to, before, source, window)
-    }
-  }
-
-  prove every from: BeamId {
-    if is_held(from, window) and earlier.way_to(from) is some(way) {
-      earlier.on.has(way) and is_within(source, way.cost.lost_minutes, way.cost.joins)
-    }
-  }
 }
 
 // What a plan's first move adds to the cost of the rest.
@@ -211,10 +199,7 @@ proof fn first_move(on: BeamId?, slots: [Slot], length: Int) {
     == joins_in(slot.ends_on(), slots[length..])
       + if slot is :idle or slot.ends_on() == on { 0 } else { 1 }
 
-  if length > 1 {
-    first_move(slot.ends_on(), slots[1..], length - 1)
-    prove slots[1..][length - 1..] == slots[length..]
-  }
+  if length > 1 { first_move(slot.ends_on(), slots[1..], length - 1) }
 }
 
 // Staying on a beam costs nothing.
@@ -271,10 +256,6 @@ proof fn matches_any_plan(
     prove is_complete(stages, end, choices, handover_minutes)
     prove is_within(stages[end].way_to(slot.ends_on()), now_lost, now_joins) by {
       if slot is :handover(from, to) {
-        prove every minute in begin..end {
-          rest[minute - begin] == slot and allows(choices[minute], slot)
-        }
-
         prove is_held(from, choices[begin..end]) and is_held(to, choices[begin..end])
         if is_within(stages[begin].way_to(to), lost, joins) {
           can_stay(stages, choices, handover_minutes, begin, end, to, lost, joins)
