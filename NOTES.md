@@ -29,6 +29,8 @@
   name and capacity stay taken until TCP keepalive notices.
 - An open call may be silent for any time, and lasts past the flight's arrival. A connection is
   closed if its `open`, or any line that it has begun, takes over a minute.
+- A caller that stops reading loses its call once a reply has waited a minute for room to be sent.
+  Closing just the sending side of the connection ends the call too.
 - A flight's name is 1 to 64 ASCII characters with no spaces. Demand is 1 to a billion units, and
   capacity is 0 to a billion. An unknown field is refused.
 - Connecting after a gap counts as a handover in comparing plans. Ties go to the plan that keeps
