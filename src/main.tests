@@ -435,6 +435,25 @@ test "a position leaves the plan alone if it's on time, and moves the rest if it
   })
 }
 
+test "positions during a hold leave the plan alone" with scenarios {
+  // Each case is where the hold ends, and where the flight reports from.
+  (end_lon, lon, lat) = each(
+    (1.0, 1.0, 0.09),   // It's 10 km to one side.
+    (1.0, 1.0, 0.4),    // It's 44 km to one side.
+    (1.0, 0.97, 0.0),   // It's parked 3 km short.
+    (1.01, 1.01, 0.0),  // It's already at the place, 1 km on, that it's due to leave from.
+  )
+
+  route = [stop("08:55", 0.0), stop("09:00", 1.0), stop("09:40", end_lon), stop("09:50", 3.0)]
+  with_server(() => {
+    expect send("a", open("BA1", 4, route)) == ["09:01-09:50 west"]
+    for minute in 1..=20 {
+      wait(1m)
+      expect send("a", position("09:{minute.zero_pad(2)}", lon, lat)) == ["09:01-09:50 west"]
+    }
+  })
+}
+
 test "a position outside every beam brings a warning at once" with scenarios {
   with_server(() => {
     _ = send("a", open("BA1", 4, [stop("09:00", 0.0), stop("09:40", 0.0, 4.0)]))
