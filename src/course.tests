@@ -1,3 +1,5 @@
+import random
+import ./earth { Point }
 import ./fixtures { along_equator, at, is_at, waypoint }
 import ./route { BadRoute }
 
@@ -84,6 +86,44 @@ test "where a route passes a place twice, the time says which is meant" {
 test "a position in a filed hold doesn't cut it short" {
   course = Course.new(along_equator([(0.0, 0.0), (10.0, 1.0), (40.0, 1.0), (50.0, 2.0)]))
   expect course.seen_at(waypoint(20.0, 1.0)).expected.arrival() == at(50.0)
+}
+
+// A place up to `km` from latitude 0, longitude 0, in any direction.
+fn within_km(edit rng: random.Rng, km: F64) -> Point {
+  (angle, degrees) = ((rng.float() * 360.0).to_radians(), rng.float() * km / 111.2)
+  Point.at(angle.sin() * degrees, angle.cos() * degrees)
+}
+
+// It flies in from any side, waits around latitude 0, longitude 0 from minute 100 until `end`, and
+// flies on. The wait is at one place, or between two that are up to 4 km apart.
+fn any_route_with_hold(edit rng: random.Rng, end: F64) -> Route {
+  spread_km = rng.choice([0.0, 0.1, 2.0]) else panic("no spreads")
+  Route.new([
+    Waypoint { time: at(70.0), point: within_km(edit rng, 500.0) },
+    Waypoint { time: at(100.0), point: within_km(edit rng, spread_km) },
+    Waypoint { time: at(end), point: within_km(edit rng, spread_km) },
+    Waypoint { time: at(end + 30.0), point: within_km(edit rng, 500.0) },
+  ])
+}
+
+test "a flight that keeps to its schedule is never moved, however it circles or parks in a hold" {
+  var rng = random.new(1)
+  for _ in 0..300 {
+    end = 105.0 + F64(rng.below(90))
+    route = any_route_with_hold(edit rng, end)
+    interval = rng.choice([0.1, 1.0, 7.0]) else panic("no intervals")
+    is_parked = rng.below(2) == 0
+    var course = Course.new(route), minute = 70.0, spot = within_km(edit rng, 20.0)
+    while minute < end + 29.0 {
+      if not is_parked { spot = within_km(edit rng, 20.0) }
+      time = at(minute)
+      point = if at(100.0) <= time < at(end) { spot } else { route.position(time) }
+      course = course.seen_at(Waypoint { time, point })
+      expect course.expected.position(time).km_to(point) < 0.01
+      expect course.expected.arrival() == route.arrival()
+      minute += interval
+    }
+  }
 }
 
 test "a flight may report from its destination, or from beyond it" {
