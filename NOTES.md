@@ -37,6 +37,9 @@
   nearest to its beams' centers.
 - A position is matched to the nearest place on the route, where a minute off schedule counts as a
   kilometer. The flight then heads for the next waypoint, and flies any extra distance at 900 km/h.
+- A leg that's flown at 60 km/h or less is a hold, such as a stopover. A position within 25 km of
+  it, from ten minutes before it begins until it ends, leaves the schedule as it is. One that's
+  farther off makes it end later only if the flight can't get back in time.
 - A position within 10 km of the route's start, before the flight is due to leave, doesn't bring
   the departure forward. Any other position overrides earlier delays, so send a known hold as a
   `divert`, with two waypoints at one place.

@@ -11,6 +11,11 @@ const detour_km_per_second = 0.25
 // It's far below a flight's speed, so it only decides where a route passes one place twice.
 const km_per_minute_off_schedule = 1.0
 
+// A flight that's this near to a hold is in it. That leaves room to circle, or to park at any gate.
+// It may get that near some time before the hold begins.
+const hold_km = 25.0
+const hold_approach = 10m
+
 pub type Course {
   filed: Route,  // The route as it was given, moved in time by all that has happened since.
   pub readonly expected: Route,  // The latest position, if there is one, and what's left to fly.
@@ -53,15 +58,38 @@ pub fn Course.seen_at(self, report: Waypoint) -> Course {
     return Course { filed: @filed, expected: Route.new([report] + @filed.waypoints) }
   }
 
+  if is_holding(@filed, report) {
+    ahead = @filed.waypoints.filter(waypoint => waypoint.time > report.time)
+    return Course { filed: @filed, expected: Route.new([report] + ahead) }
+  }
+
   (next, due) = place_on(@filed, report)
   target = @filed.waypoints[next]
-  detour_km = report.point.km_to(target.point) - due.point.km_to(target.point)
-  detour = from_seconds(max(detour_km, 0.0) / detour_km_per_second)
+  km_left = report.point.km_to(target.point)
+  time_left = if is_hold(@filed.waypoints[next - 1], target) {
+    max(target.time - due.time, time_to_fly(km_left))  // A hold has time to spare for a detour.
+  } else {
+    target.time - due.time + time_to_fly(max(km_left - due.point.km_to(target.point), 0.0))
+  }
 
   // A waypoint has to be later than the one before, even if the flight is exactly there.
-  reached = report.time + max(target.time - due.time + detour, 1s)
+  reached = report.time + max(time_left, 1s)
   filed = @filed.shifted(reached - target.time)
   Course { filed, expected: Route.new([report] + filed.waypoints[next..]) }
+}
+
+// A hold is a leg that's so slow that a place says less than the time about how far along it is.
+fn is_hold(from: Waypoint, to: Waypoint) -> Bool {
+  from.point.km_to(to.point) <= minutes_apart(from, to) * km_per_minute_off_schedule
+}
+
+fn is_holding(route: Route, report: Waypoint) -> Bool {
+  any next in 1..route.waypoints.size {
+    (from, to) = (route.waypoints[next - 1], route.waypoints[next])
+    from.time - hold_approach <= report.time < to.time
+      and is_hold(from, to)
+      and scheduled_on_leg(from, to, report.time).point.km_to(report.point) <= hold_km
+  }
 }
 
 // Returns the place on the route that best matches a report, after the index of the next waypoint.
@@ -79,8 +107,9 @@ fn place_on(route: Route, report: Waypoint) -> (Size, Waypoint) {
 }
 
 fn nearest_on_leg(from: Waypoint, to: Waypoint, report: Waypoint) -> Waypoint {
+  if is_hold(from, to) { return scheduled_on_leg(from, to, report.time) }
   fraction = from.point.fraction_nearest(to.point, report.point)
-    else return Waypoint { time: min(max(report.time, from.time), to.time), point: from.point }
+    else return scheduled_on_leg(from, to, report.time)
   if fraction == 1.0 { return to }
   Waypoint {
     time: from.time + from_seconds((to.time - from.time).float_seconds() * fraction),
@@ -88,10 +117,23 @@ fn nearest_on_leg(from: Waypoint, to: Waypoint, report: Waypoint) -> Waypoint {
   }
 }
 
-fn mismatch_km(place: Waypoint, report: Waypoint) -> F64 {
-  minutes_off = (place.time - report.time).float_seconds().abs() / 60.0
-  place.point.km_to(report.point) + minutes_off * km_per_minute_off_schedule
+// Returns the place on a leg whose time is nearest to `time`.
+fn scheduled_on_leg(from: Waypoint, to: Waypoint, time: Moment) -> Waypoint {
+  if time <= from.time { return from }
+  if time >= to.time { return to }
+  fraction = (time - from.time).float_seconds() / (to.time - from.time).float_seconds()
+  Waypoint { time, point: from.point.toward(to.point, fraction) }
 }
+
+fn mismatch_km(place: Waypoint, report: Waypoint) -> F64 {
+  place.point.km_to(report.point) + minutes_apart(place, report) * km_per_minute_off_schedule
+}
+
+fn minutes_apart(one: Waypoint, other: Waypoint) -> F64 {
+  (one.time - other.time).float_seconds().abs() / 60.0
+}
+
+fn time_to_fly(km: F64) -> Duration { from_seconds(km / detour_km_per_second) }
 
 // Rounds to a whole second, so that a flight that's on time isn't moved by rounding errors.
 fn from_seconds(seconds: F64) -> Duration {

@@ -88,6 +88,19 @@ test "a position in a filed hold doesn't cut it short" {
   expect course.seen_at(waypoint(20.0, 1.0)).expected.arrival() == at(50.0)
 }
 
+test "a hold reaches 25 km, from ten minutes before it begins until it ends" {
+  course = Course.new(along_equator([(0.0, 0.0), (30.0, 3.0), (60.0, 3.0), (70.0, 4.0)]))
+  expect course.seen_at(waypoint(31.0, 2.78)).expected.arrival() == at(70.0)
+  expect course.seen_at(waypoint(31.0, 2.77)).expected.arrival() == at(73.3)
+  expect course.seen_at(waypoint(20.0, 3.0)).expected.arrival() == at(70.0)
+  expect course.seen_at(waypoint(19.0, 3.0)).expected.arrival() == at(59.0)
+  expect course.seen_at(waypoint(65.0, 3.0)).expected.arrival() == at(75.0)
+
+  // From 44 km away, it takes 178 seconds to get back.
+  expect course.seen_at(waypoint(57.0, 3.0, 0.4)).expected.arrival() == at(70.0)
+  expect course.seen_at(waypoint(59.0, 3.0, 0.4)).expected.arrival() == at(69.0) + 178s
+}
+
 // A place up to `km` from latitude 0, longitude 0, in any direction.
 fn within_km(edit rng: random.Rng, km: F64) -> Point {
   (angle, degrees) = ((rng.float() * 360.0).to_radians(), rng.float() * km / 111.2)
