@@ -435,6 +435,19 @@ test "a position leaves the plan alone if it's on time, and moves the rest if it
   })
 }
 
+test "a position from before a delay or a diversion doesn't undo it" with scenarios {
+  news = each(divert([stop("10:50", 0.1)]), delay(30))
+  with_server(() => {
+    expect send("a", open("BA1")) == eastbound_plan
+    wait(50m)
+    _ = send("a", news)
+
+    // This is just where the flight was due to be at the time.
+    expect send("a", position("09:40", 6.1)) == ["error bad_position"]
+    expect send("a", position("09:50", 8.1))[0] == "09:10-09:26 west"
+  })
+}
+
 test "positions during a hold leave the plan alone" with scenarios {
   // Each case is where the hold ends, and where the flight reports from.
   (end_lon, lon, lat) = each(
