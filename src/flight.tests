@@ -262,6 +262,35 @@ test "the rules hold through random flights, and afterward all capacity is free"
   }
 }
 
+test "a position that's been overtaken by other news changes nothing, and a fresh one is taken"
+    with Bookings = Ledger.new(List.filled(4, capacity)) {
+  network = equator_beams(longitudes, capacity)
+  var rng = random.new(1), overtaken = 0
+  for _ in 0..30 {
+    var now = 100.0, newest = 0.0
+    var flight = Flight.open(network, "late", 1, Route.new(any_waypoints(edit rng, now)), at(now))
+    for _ in 0..20 {
+      now += rng.float() * 3.0
+      action = rng.choice([Action.delay, :divert, :report, :report]) else panic("no actions")
+      made = now - if action is :report { rng.float() * 6.0 } else { 0.0 }
+      was = flight.told(network)
+      var is_taken = true
+      flight.revise(network, any_news(edit rng, action, made), at(now)) catch _ { is_taken = false }
+
+      // The caller's clock may be a minute out.
+      if made < newest - 1.0 {
+        expect flight.course.expected == was.route and flight.booking() == was.booking
+        overtaken += 1
+      }
+
+      expect is_taken or made < newest
+      newest = max(newest, made)
+    }
+  }
+
+  expect overtaken > 50
+}
+
 // Places and times at the edges of what the protocol accepts. The minutes reach from the year 0 to
 // the year 9999, and the places include the poles, the date line, and opposite sides of the Earth.
 const odd_places = [
