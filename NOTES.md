@@ -43,8 +43,9 @@
 - A position within 10 km of the route's start, before the flight is due to leave, doesn't bring
   the departure forward. Any other position overrides earlier delays, so send a known hold as a
   `divert`, with two waypoints at one place.
-- A position is refused if it's older than the last one, over an hour old, or over a minute ahead of
-  the server's clock. One that's less far ahead is taken as made now.
+- A position is refused if it's older than the last one, over a minute older than the last delay or
+  diversion, over an hour old, or over a minute ahead of the server's clock. One that's less far
+  ahead is taken as made now.
 - Delays add up. Once a flight is due to have left, a delay holds it at its latest position, or at
   the start of its latest route if it has reported none on that. It keeps its service meanwhile.
 - Freed capacity goes to whichever flight is planned next. There's no queue for it.

@@ -14,7 +14,7 @@ import ./route { Route, Waypoint }
 // A flight has to arrive within this time of its call's opening, which bounds its booking.
 pub const horizon_minutes = 72 * 60
 
-// A position's time may be this far ahead of the server's clock, and is then taken as now.
+// A caller's clock may be this far out. A position that's ahead by no more is taken as made now.
 const max_clock_skew = 1m
 const max_position_age = 1h
 
@@ -25,11 +25,11 @@ pub unique type Flight {
   pub readonly name: Text,
   course: Course,
   latest_arrival: Moment,
-  last_seen: Moment? = none,
+  stale_before: Moment? = none,  // A position from before this would undo newer news.
   now: Moment,  // This never goes back, so setting the clock back can't reopen the past.
 } cleanup Bookings.close(name)
   // No position is taken as made in the future.
-  claim if @last_seen is some(time) { time <= @now }
+  claim if @stale_before is some(time) { time <= @now }
   claim every method {
     @now >= old @now and @name == old @name and @latest_arrival == old @latest_arrival
   }
@@ -76,7 +76,19 @@ pub fn Flight.revise(edit self, network: Network, news: News, clock: Moment) use
   }
 
   claim if fails {
-    identical(@course, old @course) and @last_seen == old @last_seen
+    identical(@course, old @course) and @stale_before == old @stale_before
+  }
+
+  // A position is never taken once later news has been, allowing for the caller's clock.
+  claim if succeeds and news is :position(report) {
+    report.time >= ((old @stale_before) else report.time)
+  }
+
+  claim if succeeds {
+    @stale_before == match news {
+      :position(report) => min(report.time, @now)
+      :delay(_) | :diversion(_) => max(@now - 1m, (old @stale_before) else (@now - 1m))
+    }
   }
 
   claim succeeds == Bookings.revise called
@@ -84,20 +96,20 @@ pub fn Flight.revise(edit self, network: Network, news: News, clock: Moment) use
   claim if succeeds { @is_booked_best(network) } except [Bookings.revise]
 
   @now = max(@now, clock)
-  var last_seen = @last_seen
+  var stale_before = @now - max_clock_skew
   course = match news {
     :delay(delay) => @course.delayed(delay, @now)
     :diversion(waypoints) => @course.diverted(waypoints, @now)
     :position(report) => {
       time = @time_of(report)
-      last_seen = time
+      stale_before = time
       @course.seen_at(Waypoint { ..report, time })
     }
   }
 
   if course.expected.arrival() > @latest_arrival { fail Rejection.too_far_ahead }
   @course = course
-  @last_seen = last_seen
+  @stale_before = max(stale_before, @stale_before else stale_before)
   @book(@best_rest(network, @booking()))
 }
 
@@ -105,7 +117,7 @@ pub fn Flight.revise(edit self, network: Network, news: News, clock: Moment) use
 // Returns whether the plan changed.
 pub fn Flight.improve(edit self, network: Network, clock: Moment) -> Bool uses Bookings {
   claim @now == max(old @now, clock)
-  claim identical(@course, old @course) and @last_seen == old @last_seen
+  claim identical(@course, old @course) and @stale_before == old @stale_before
   claim before Bookings.revise(name, minute, _) {
     name == old @name and minute == minutes.containing(max(old @now, clock))
   }
@@ -168,12 +180,12 @@ fn Flight.is_served_wherever_covered(self, network: Network, booking: Booking) -
 
 fn Flight.time_of(self, report: Waypoint) -> Moment {
   claim succeeds
-    == (@now - 1h <= report.time <= @now + 1m and report.time >= (@last_seen else report.time))
+    == (@now - 1h <= report.time <= @now + 1m and report.time >= (@stale_before else report.time))
   claim if succeeds { result == min(report.time, @now) }
 
   if report.time > @now + max_clock_skew { fail Rejection.future_position }
   if report.time < @now - max_position_age { fail Rejection.stale_position }
-  if @last_seen is some(last) and report.time < last { fail Rejection.stale_position }
+  if @stale_before is some(last) and report.time < last { fail Rejection.stale_position }
   min(report.time, @now)
 }
 

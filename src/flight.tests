@@ -332,9 +332,11 @@ test "odd news is either refused and changes nothing, or planned by the rules"
     var flight = Flight.open(network, "odd", 1, route, at(now))
     for _ in 0..20 {
       now += F64(rng.below(3))
-      (was, course, last_seen) = (flight.booking(), copy flight.course, flight.last_seen)
+      (was, course, stale_before) = (flight.booking(), copy flight.course, flight.stale_before)
       flight.revise(network, odd_news(edit rng, now), at(now)) catch _ {
-        expect flight.booking() == was and flight.course == course and flight.last_seen == last_seen
+        expect flight.booking() == was
+          and flight.course == course
+          and flight.stale_before == stale_before
         refused += 1
         continue
       }

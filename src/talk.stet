@@ -152,7 +152,7 @@ fn or_refuse<T>(work: fn() -> T fails BadRoute | Rejection) -> T {
       }
       Rejection(:stale_position) => Refusal {
         code: :bad_position,
-        message: "it's over an hour old, or older than the last one",
+        message: "it's over an hour old, or there has been newer news",
       }
       Rejection(:future_position) => Refusal { code: :bad_position, message: "it's in the future" }
       Rejection(:too_far_ahead) => Refusal {
