@@ -448,6 +448,25 @@ test "a position from before a delay or a diversion doesn't undo it" with scenar
   })
 }
 
+test "an overdue flight that's given a new route doesn't leave early by reporting from its gate"
+    with scenarios {
+  with_server(() => {
+    expect send("a", open("BA1")) == eastbound_plan
+    wait(15m)
+    plan = send("a", divert([stop("09:50", 0.1), stop("11:00", 14.1)]))
+    expect plan == [
+      "09:10-10:06 west",
+      "10:06-10:08 west>middle",
+      "10:08-10:41 middle",
+      "10:41-10:43 middle>east",
+      "10:43-11:00 east",
+    ]
+
+    wait(5m)
+    expect send("a", position("09:20", 0.1)) == plan
+  })
+}
+
 test "positions during a hold leave the plan alone" with scenarios {
   // Each case is where the hold ends, and where the flight reports from.
   (end_lon, lon, lat) = each(
