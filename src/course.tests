@@ -139,6 +139,35 @@ test "a flight that keeps to its schedule is never moved, however it circles or 
   }
 }
 
+test "a flight that waits at its airport leaves when it was last said to, whatever came before" {
+  var rng = random.new(1)
+  for _ in 0..300 {
+    airport = Point.at(0.0, 0.0)
+    var course = eastbound(), now = 90.0, due = 100.0
+    for _ in 0..12 {
+      now += F64(1 + rng.below(20))
+      match rng.below(3) {
+        0 => {
+          delay = 1 + rng.below(60)
+          course = course.delayed(1m * delay, at(now))
+          due += F64(delay)
+        }
+        1 => {
+          due = now + F64(1 + rng.below(60))
+          destination = Waypoint { time: at(due + 100.0), point: within_km(edit rng, 1500.0) }
+          course = course.diverted([waypoint(due, 0.0), destination], at(now))
+        }
+        else => if now < due {
+          course = course.seen_at(Waypoint { time: at(now), point: within_km(edit rng, 9.0) })
+          expect course.expected.position(at((now + due) / 2.0)).km_to(airport) < 9.0
+        }
+      }
+
+      expect course.expected.arrival() == at(due + 100.0)
+    }
+  }
+}
+
 test "a flight may report from its destination, or from beyond it" {
   expect eastbound().seen_at(waypoint(190.0, 10.0)).expected.arrival() == at(190.0) + 1s
   expect eastbound().seen_at(waypoint(210.0, 11.0)).expected.arrival() == at(217.0) + 25s
