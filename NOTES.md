@@ -41,8 +41,9 @@
   it, from ten minutes before it begins until it ends, leaves the schedule as it is. One that's
   farther off makes it end later only if the flight can't get back in time.
 - A position within 10 km of the route's start, before the flight is due to leave, doesn't bring
-  the departure forward. Any other position overrides earlier delays, so send a known hold as a
-  `divert`, with two waypoints at one place.
+  the departure forward. That includes a new route from the same airport, for a flight that's
+  overdue or has turned back. Any other position overrides earlier delays, so send a known hold as
+  a `divert`, with two waypoints at one place.
 - A position is refused if it's older than the last one, over a minute older than the last delay or
   diversion, over an hour old, or over a minute ahead of the server's clock. One that's less far
   ahead is taken as made now.

@@ -1,4 +1,5 @@
 // Where a flight is expected to go, and how delays, diversions and reported positions change that.
+import ./earth { Point }
 import ./route { Route, Waypoint }
 
 // A flight that's this near to the start of its route before its time hasn't left yet.
@@ -19,11 +20,16 @@ const hold_approach = 10m
 pub type Course {
   filed: Route,  // The route as it was given, moved in time by all that has happened since.
   pub readonly expected: Route,  // The latest position, if there is one, and what's left to fly.
+  start: Size = 0,  // The waypoint of `filed` that the flight sets out from. See `diverted`.
 }
 
 pub fn Course.new(take route: Route) -> Course { Course { filed: route, expected: route } }
 
 fn Course.has_departed(self, now: Moment) -> Bool { @expected.departure() <= now }
+
+fn Course.is_at_airport(self, point: Point) -> Bool {
+  point.km_to(@filed.waypoints[@start].point) <= airport_km
+}
 
 // Before departure, a delay moves the whole route. After that, the flight still needs service, so
 // it's taken to have waited at its latest position, or at the start if it has reported none.
@@ -33,7 +39,7 @@ pub fn Course.delayed(self, delay: Duration, now: Moment) -> Course {
     expected = Route.new([@expected.waypoints[0]] + expected.waypoints)
   }
 
-  Course { filed: @filed.shifted(delay), expected }
+  Course { filed: @filed.shifted(delay), expected, start: @start }
 }
 
 // Replaces the route. If a flight has departed and its new route begins in the future, it flies
@@ -41,7 +47,11 @@ pub fn Course.delayed(self, delay: Duration, now: Moment) -> Course {
 pub fn Course.diverted(self, waypoints: [Waypoint], now: Moment) -> Course {
   if @has_departed(now) and waypoints.first() is some(first) and first.time > now {
     here = Waypoint { time: now, point: @expected.position(now) }
-    return Course.new(Route.new([here] + waypoints))
+    route = Route.new([here] + waypoints)
+
+    // If the new route sets out from the same airport, the flight may never have left it.
+    start = if waypoints.size >= 2 and @is_at_airport(first.point) { 1 } else { 0 }
+    return Course { filed: route, expected: route, start }
   }
 
   Course.new(Route.new(copy waypoints))
@@ -50,17 +60,17 @@ pub fn Course.diverted(self, waypoints: [Waypoint], now: Moment) -> Course {
 // The flight goes from a reported position to its next waypoint, and on from there at its filed
 // pace. So the position says how early or late it is, whatever was expected before.
 pub fn Course.seen_at(self, report: Waypoint) -> Course {
-  is_at_airport = report.point.km_to(@filed.waypoints[0].point) <= airport_km
-  if is_at_airport and report.time < @filed.departure() {
+  if @is_at_airport(report.point) and report.time < @filed.waypoints[@start].time {
     if not @has_departed(report.time) { return self }
 
     // It's sitting out a delay and has service, which depends on exactly where it is.
-    return Course { filed: @filed, expected: Route.new([report] + @filed.waypoints) }
+    filed = Route.new(copy @filed.waypoints[@start..])
+    return Course { filed, expected: Route.new([report] + filed.waypoints) }
   }
 
   if is_holding(@filed, report) {
     ahead = @filed.waypoints.filter(waypoint => waypoint.time > report.time)
-    return Course { filed: @filed, expected: Route.new([report] + ahead) }
+    return Course { filed: @filed, expected: Route.new([report] + ahead), start: @start }
   }
 
   (next, due) = place_on(@filed, report)
@@ -75,7 +85,7 @@ pub fn Course.seen_at(self, report: Waypoint) -> Course {
   // A waypoint has to be later than the one before, even if the flight is exactly there.
   reached = report.time + max(time_left, 1s)
   filed = @filed.shifted(reached - target.time)
-  Course { filed, expected: Route.new([report] + filed.waypoints[next..]) }
+  Course { filed, expected: Route.new([report] + filed.waypoints[next..]), start: @start }
 }
 
 // A hold is a leg that's so slow that a place says less than the time about how far along it is.

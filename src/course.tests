@@ -37,6 +37,15 @@ test "a diversion that says where the flight is, or comes before departure, is t
   expect eastbound().diverted([], at(120.0)) fails BadRoute.too_short
 }
 
+test "a flight that really does turn back to its airport is followed there, and may be early" {
+  for_good = eastbound().diverted([waypoint(180.0, 0.0)], at(140.0))
+  expect for_good.seen_at(waypoint(170.0, 0.0)).expected.arrival() == at(170.0) + 1s
+
+  and_on = eastbound().diverted([waypoint(180.0, 0.0), waypoint(280.0, 10.0)], at(140.0))
+  expect and_on.is_at(160.0, 2.0) and and_on.seen_at(waypoint(165.0, 2.0)).is_at(175.0, 1.0)
+  expect and_on.seen_at(waypoint(170.0, 0.0)).expected.arrival() == at(280.0)
+}
+
 test "a position on the route shows how late or early the flight is" {
   expect eastbound().seen_at(waypoint(120.0, 2.0)).expected.arrival() == at(200.0)
   expect eastbound().seen_at(waypoint(120.0, 7.0)).expected.arrival() == at(150.0)
