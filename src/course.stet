@@ -9,7 +9,7 @@ const airport_km = 10.0
 const detour_km_per_second = 0.25
 
 // In matching a position to a route, being a minute off schedule counts as this far off the route.
-// It's far below a flight's speed, so it only decides where a route passes one place twice.
+// It's far below a flight's speed, so it only decides in a hold, or at a place that's passed twice.
 const km_per_minute_off_schedule = 1.0
 
 // A flight that's this near to a hold is in it. That leaves room to circle, or to park at any gate.
@@ -68,8 +68,8 @@ pub fn Course.seen_at(self, report: Waypoint) -> Course {
     return Course { filed, expected: Route.new([report] + filed.waypoints) }
   }
 
-  if is_holding(@filed, report) {
-    ahead = @filed.waypoints.filter(waypoint => waypoint.time > report.time)
+  if hold_near(@filed, report) is some(hold) {
+    ahead = @filed.waypoints[hold..].filter(waypoint => waypoint.time > report.time)
     return Course { filed: @filed, expected: Route.new([report] + ahead), start: @start }
   }
 
@@ -93,13 +93,18 @@ fn is_hold(from: Waypoint, to: Waypoint) -> Bool {
   from.point.km_to(to.point) <= minutes_apart(from, to) * km_per_minute_off_schedule
 }
 
-fn is_holding(route: Route, report: Waypoint) -> Bool {
-  any next in 1..route.waypoints.size {
-    (from, to) = (route.waypoints[next - 1], route.waypoints[next])
-    from.time - hold_approach <= report.time < to.time
-      and is_hold(from, to)
-      and scheduled_on_leg(from, to, report.time).point.km_to(report.point) <= hold_km
+// If a report puts the flight in a hold, returns the index of the waypoint that begins it.
+fn hold_near(route: Route, report: Waypoint) -> Size? {
+  for i in 0..route.waypoints.size - 1 {
+    (from, to) = (route.waypoints[i], route.waypoints[i + 1])
+    if from.time - hold_approach <= report.time < to.time
+        and is_hold(from, to)
+        and scheduled_on_leg(from, to, report.time).point.km_to(report.point) <= hold_km {
+      return i
+    }
   }
+
+  none
 }
 
 // Returns the place on the route that best matches a report, after the index of the next waypoint.

@@ -110,6 +110,12 @@ test "a hold reaches 25 km, from ten minutes before it begins until it ends" {
   expect course.seen_at(waypoint(59.0, 3.0, 0.4)).expected.arrival() == at(69.0) + 178s
 }
 
+test "a flight that reaches its hold early isn't sent back to a waypoint that it has passed" {
+  route = along_equator([(0.0, 0.0), (22.0, 2.2), (30.0, 3.0), (60.0, 3.0), (70.0, 4.0)])
+  course = Course.new(route).seen_at(waypoint(21.0, 3.0))
+  expect course.is_at(22.0, 3.0) and course.expected.arrival() == at(70.0)
+}
+
 // A place up to `km` from latitude 0, longitude 0, in any direction.
 fn within_km(edit rng: random.Rng, km: F64) -> Point {
   (angle, degrees) = ((rng.float() * 360.0).to_radians(), rng.float() * km / 111.2)
