@@ -134,7 +134,7 @@ fn cause_in(told: Told, others: [Booking], minute: Int) -> outages.Cause? {
 
 fn expect_true_warnings(told: Told, others: [Booking], now: Int) {
   var expected = List<Outage>()
-  for minute in max(now, told.booking.start)..now + 90 {
+  for minute in max(now, told.booking.start)..minutes.containing(told.route.arrival()) + 1 {
     cause = cause_in(told, others, minute) else continue
     var outage = Outage { from: minute, until: minute, causes: [] }
     if expected.last()?.until == minute { outage = expected.pop() else panic("there's a last") }
