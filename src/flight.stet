@@ -11,7 +11,7 @@ import ./outages { Outage }
 import ./planner
 import ./route { Route, Waypoint }
 
-// A flight has to arrive within this time of its call's opening, which bounds its booking.
+// A flight has to arrive within this time of its call's opening, which bounds what it holds.
 pub const horizon_minutes = 72 * 60
 
 // A caller's clock may be this far out. A position that's ahead by no more is taken as made now.
@@ -79,9 +79,10 @@ pub fn Flight.revise(edit self, network: Network, news: News, clock: Moment) use
     identical(@course, old @course) and @stale_before == old @stale_before
   }
 
-  // A position is never taken once later news has been, allowing for the caller's clock.
+  // A position is only taken if it's recent, and no later news has been. The caller's clock may be
+  // a minute out.
   claim if succeeds and news is :position(report) {
-    report.time >= ((old @stale_before) else report.time)
+    @now - 1h <= report.time <= @now + 1m and report.time >= ((old @stale_before) else report.time)
   }
 
   claim if succeeds {
