@@ -12,6 +12,20 @@
   as it can, and among such plans has the fewest handovers.
 - **Can a flight have part of its demand, or push out another?** Here it can't. A beam carries all
   of a flight's demand or none, and capacity stays with the flight that booked it first.
+- **Where is a flight that's delayed after it's due to have left?** Here it has waited at its latest
+  position, or never left. So one that's really an hour out, has reported nothing and is delayed by
+  an hour is given the beams over its airport. It could instead wait where it's expected to be now.
+- **Should a delay in the air outlast the next position?** Here it doesn't, so a flight that reports
+  every minute loses such a delay, and the minutes that it booked. It could instead stay as the
+  earliest time of arrival.
+- **What should a call do if the server's clock jumps ahead and is then put right?** Here its time
+  stands still, to protect the past. After a jump of a day, every position is refused and no plan
+  changes until the flight is opened again. The server could instead end such calls.
+- **Should a route that's already over be refused?** Here it's accepted, since a flight may have
+  landed. So a route with yesterday's date gets a plan with no service to come and no warning.
+- **Should a diversion be refused when memory is short?** Here only `open` is. A call is allowed
+  about 128 KB, which suits a flight of 16 hours, but one of 72 takes three times that. If many are
+  diverted to such routes near the process's memory limit, some of their calls are reset.
 
 ## What must always hold
 1. No beam is ever booked beyond its capacity, in any minute.
@@ -48,6 +62,6 @@
   diversion, over an hour old, or over a minute ahead of the server's clock. One that's less far
   ahead is taken as made now.
 - Delays add up. Once a flight is due to have left, a delay holds it at its latest position, or at
-  the start of its latest route if it has reported none on that. It keeps its service meanwhile.
+  the start of its latest route if it has reported none on that. It still needs service meanwhile.
 - Freed capacity goes to whichever flight is planned next. There's no queue for it.
 - If the server's clock is set back, an open call's time stands still until the clock catches up.
