@@ -290,6 +290,45 @@ test "a route that can't be planned is refused" with scenarios {
   })
 }
 
+// This flight is already in the air when a scene begins. It flies 1.4 degrees in ten minutes.
+fn under_way() -> List<Stop> { [stop("08:50", 0.0), stop("10:30", 14.0)] }
+
+fn a_day_early(line: Str) -> Text { line.replace("2027-03-01", "2027-02-28") }
+
+fn expect_already_over(connection: Str, line: Str) {
+  reply = write_bytes(connection, "{line}\n", 1s).bytes()
+  expect summarize(reply) == ["error bad_route"] and reply.contains("the route is already over")
+}
+
+test "a route with yesterday's date opens no call" with scenarios {
+  with_server(() => {
+    expect_already_over("a", a_day_early(open("F", 4, under_way())))
+    expect send("b", open("F", 4, under_way())).last() == "10:03-10:30 east"
+  })
+}
+
+// A scene can't stop the clock, so flight.tests has the case of exactly an hour.
+test "a route may have ended within the last hour, and no earlier" with scenarios {
+  with_server(() => {
+    landed = open("F", 4, [stop("07:00", 0.0), stop("08:00", 14.0)])
+    expect_already_over("a", landed.replace("08:00:00", "07:59:59"))
+    reply = write_bytes("b", "{landed.replace("08:00:00", "08:00:01")}\n", 1s)
+    expect reply.bytes().utf8_lossy().trim() == `{"type":"plan","steps":[],"warnings":[]}`
+  })
+}
+
+test "a diversion with yesterday's date is refused, and the flight keeps its capacity"
+    with scenarios {
+  route = each(under_way(), [stop("10:30", 14.0)])
+  with_server(() => {
+    plan = send("a", open("F", 4, under_way()))
+    expect_already_over("a", a_day_early(divert(route)))
+    expect send("b", open("G", 4, under_way()))
+      == ["09:01-09:22 west", "09:58-10:30 east", "lost 09:22-09:58 no_capacity"]
+    expect send("a", position("09:00", 1.4)) == plan
+  })
+}
+
 test "a delay moves the plan, and frees the minutes that it leaves" with scenarios {
   with_server(() => {
     expect send("a", open("BA1")) == eastbound_plan
