@@ -56,6 +56,9 @@ pub fn Flight.open(
     result.name == name and result.now == now and identical(result.course.expected, route)
   }
 
+  // A route that ended over an hour ago never opens a call.
+  claim if Bookings.open called { route.arrival() >= now - 1h }
+
   claim succeeds == Bookings.open returned true
   claim if succeeds { result.is_booked_inside(network) }
   claim if succeeds { result.is_booked_best(network) } except [Bookings.revise]
@@ -83,6 +86,11 @@ pub fn Flight.revise(edit self, network: Network, news: News, clock: Moment) use
   // a minute out.
   claim if succeeds and news is :position(report) {
     @now - 1h <= report.time <= @now + 1m and report.time >= ((old @stale_before) else report.time)
+  }
+
+  // A route that ended over an hour ago never changes a plan.
+  claim if succeeds and news is :diversion(waypoints) and waypoints.last() is some(last) {
+    last.time >= @now - 1h
   }
 
   claim if succeeds {

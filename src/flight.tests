@@ -291,6 +291,31 @@ test "a position that's been overtaken by other news changes nothing, and a fres
   expect overtaken > 50
 }
 
+test "a route is taken exactly if it ended no more than an hour ago, however long ago it began"
+    with Bookings = Ledger.new(List.filled(4, capacity)) {
+  network = equator_beams(longitudes, capacity)
+  now = at(100.0)
+  age = each(-30m, 0s, 59m, 1h, 1h + 1us, 1h + 1s, 24h, 24h * 365)
+  end = Waypoint { ..waypoint(0.0, 9.0), time: now - age }
+  waypoints = [Waypoint { ..waypoint(0.0, 0.0), time: end.time - each(1s, 1h, 100h) }, end]
+
+  var is_opened = true
+  _ = Flight.open(network, "new", 1, Route.new(copy waypoints), now) catch _ { is_opened = false }
+  expect is_opened == (age <= 1h)
+
+  // This flight is in the air, or has yet to leave. Its call's time outlasts a clock that's set
+  // back.
+  route = Route.new([waypoint(each(90.0, 110.0), 0.0), waypoint(150.0, 9.0)])
+  var flight = Flight.open(network, "diverted", 1, route, now), is_diverted = true
+  was = flight.told(network)
+  flight.revise(network, :diversion(copy waypoints), now - each(0s, 2h)) catch _ {
+    is_diverted = false
+  }
+
+  expect is_diverted == (age <= 1h)
+  expect is_diverted or flight.told(network) == was
+}
+
 // Places and times at the edges of what the protocol accepts. The minutes reach from the year 0 to
 // the year 9999, and the places include the poles, the date line, and opposite sides of the Earth.
 const odd_places = [
