@@ -21,8 +21,6 @@
 - **What should a call do if the server's clock jumps ahead and is then put right?** Here its time
   stands still, to protect the past. After a jump of a day, every position is refused and no plan
   changes until the flight is opened again. The server could instead end such calls.
-- **Should a route that's already over be refused?** Here it's accepted, since a flight may have
-  landed. So a route with yesterday's date gets a plan with no service to come and no warning.
 - **Should a diversion be refused when memory is short?** Here only `open` is. A call is allowed
   about 128 KB, which suits a flight of 16 hours, but one of 72 takes three times that. If many are
   diverted to such routes near the process's memory limit, some of their calls are reset.
@@ -35,6 +33,7 @@
 5. Nothing that one call does changes another flight's plan for the worse.
 6. Passengers never lose a minute of service that the call wasn't warned of.
 7. No plan loses more minutes than it has to, or has more handovers than it needs for that.
+8. A route that ended over an hour ago never opens a call or changes a plan.
 
 ## Other rules
 - A flight needs service in every UTC minute that its route touches, apart from the minute in which
@@ -63,5 +62,7 @@
   ahead is taken as made now.
 - Delays add up. Once a flight is due to have left, a delay holds it at its latest position, or at
   the start of its latest route if it has reported none on that. It still needs service meanwhile.
+- Only an `open` or a `divert` is refused for a route that's over. A delay or a position is taken
+  however long ago the flight was due to arrive, since it may be that late.
 - Freed capacity goes to whichever flight is planned next. There's no queue for it.
 - If the server's clock is set back, an open call's time stands still until the clock catches up.

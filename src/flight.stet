@@ -14,11 +14,14 @@ import ./route { Route, Waypoint }
 // A flight has to arrive within this time of its call's opening, which bounds what it holds.
 pub const horizon_minutes = 72 * 60
 
+// A flight may have just landed, but a route that ended longer ago than this has the wrong times.
+const max_time_since_arrival = 1h
+
 // A caller's clock may be this far out. A position that's ahead by no more is taken as made now.
 const max_clock_skew = 1m
 const max_position_age = 1h
 
-pub type Rejection = in_use | too_far_ahead | stale_position | future_position
+pub type Rejection = in_use | already_over | too_far_ahead | stale_position | future_position
 
 // However a call ends, even in a panic, its Flight is dropped, and that frees its capacity.
 pub unique type Flight {
@@ -63,12 +66,17 @@ pub fn Flight.open(
   claim if succeeds { result.is_booked_inside(network) }
   claim if succeeds { result.is_booked_best(network) } except [Bookings.revise]
 
+  check_not_over(route.arrival(), now)
   latest_arrival = now + 1m * horizon_minutes
   if route.arrival() > latest_arrival { fail Rejection.too_far_ahead }
   if not Bookings.open(name, demand, minutes.containing(now) + 1) { fail Rejection.in_use }
   flight = Flight { name, course: Course.new(route), latest_arrival, now }
   flight.book(flight.best_rest(network, flight.booking()))
   flight
+}
+
+fn check_not_over(arrival: Moment, now: Moment) {
+  if arrival < now - max_time_since_arrival { fail Rejection.already_over }
 }
 
 // Plans the rest of the flight again. If this fails, the course and the plan stay as they were.
@@ -108,7 +116,10 @@ pub fn Flight.revise(edit self, network: Network, news: News, clock: Moment) use
   var stale_before = @now - max_clock_skew
   course = match news {
     :delay(delay) => @course.delayed(delay, @now)
-    :diversion(waypoints) => @course.diverted(waypoints, @now)
+    :diversion(waypoints) => {
+      if waypoints.last() is some(last) { check_not_over(last.time, @now) }
+      @course.diverted(waypoints, @now)
+    }
     :position(report) => {
       time = @time_of(report)
       stale_before = time

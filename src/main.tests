@@ -303,7 +303,7 @@ fn expect_already_over(connection: Str, line: Str) {
 test "a route with yesterday's date opens no call" with scenarios {
   with_server(() => {
     expect_already_over("a", a_day_early(open("F", 4, under_way())))
-    expect send("b", open("F", 4, under_way())).last() == "10:03-10:30 east"
+    expect send("b", open("F", 4, under_way())).last() == "10:06-10:30 east"
   })
 }
 

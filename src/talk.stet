@@ -155,6 +155,7 @@ fn or_refuse<T>(work: fn() -> T fails BadRoute | Rejection) -> T {
         message: "it's over an hour old, or there has been newer news",
       }
       Rejection(:future_position) => Refusal { code: :bad_position, message: "it's in the future" }
+      Rejection(:already_over) => Refusal { code: :bad_route, message: "the route is already over" }
       Rejection(:too_far_ahead) => Refusal {
         code: :bad_route,
         message: "it arrives over {flight.horizon_minutes / 60} hours after the call opened",
