@@ -2,6 +2,7 @@
 import json
 import net
 import tasks
+import time
 import server/scenarios {
   checkpoint, close, move_clock, run_command, send_sigterm, wait, write_bytes,
 }
@@ -471,6 +472,97 @@ test "a position leaves the plan alone if it's on time, and moves the rest if it
       "10:06-10:08 middle>east",
       "10:08-10:25 east",
     ]
+  })
+}
+
+fn wait_until(time_of_day: Str) {
+  wait((time.parse(today_at(time_of_day)) else panic("not a time")) - Clock.now())
+}
+
+// Sends a position at its own time.
+fn report(connection: Str, time: Str, lon: F64) -> List<Text> {
+  wait_until(time)
+  send(connection, position(time, lon))
+}
+
+// Says when and on which beam a plan ends. It must have no warnings.
+fn end_of(plan: [Text]) -> Text {
+  expect not plan.any(item => item.starts_with("lost"))
+  plan.last()?.cut('-').1 else panic("there are no steps")
+}
+
+// Opens a flight that's delayed by 40 minutes in the air, and is still on its first schedule ten
+// minutes later. Returns its plan then.
+fn open_and_delay(connection: Str) -> List<Text> {
+  _ = send(connection, open("F", 4, under_way()))
+  _ = send(connection, position("09:00", 1.4))
+  expect send(connection, delay(40)).any(item => item.contains("-11:10 "))
+  report(connection, "09:10", 2.8)
+}
+
+test "positions may make a flight later than its delay in the air, but never earlier"
+    with scenarios {
+  with_server(() => {
+    expect end_of(open_and_delay("a")) == "11:10 east"
+    expect end_of(report("a", "10:00", 2.8)) == "11:20 east"
+    expect end_of(report("a", "10:30", 9.8)) == "11:10 east"
+  })
+}
+
+test "a further delay adds to the wait for the first" with scenarios {
+  with_server(() => {
+    _ = open_and_delay("a")
+    expect end_of(send("a", delay(10))) == "11:20 east"
+    expect end_of(report("a", "09:20", 4.2)) == "11:20 east"
+  })
+}
+
+test "a diversion clears a delay in the air" with scenarios {
+  with_server(() => {
+    _ = open_and_delay("a")
+    expect end_of(send("a", divert([stop("09:40", 7.0)]))) == "09:40 middle"
+    expect end_of(report("a", "09:20", 4.2)) == "09:40 middle"
+  })
+}
+
+test "a refused delay sets no earliest arrival" with scenarios {
+  with_server(() => {
+    _ = send("a", open("F", 4, under_way()))
+    expect send("a", delay(72 * 60)) == ["error bad_route"]
+    expect end_of(report("a", "09:05", 2.8)) == "10:25 east"
+  })
+}
+
+test "a refused message leaves the earliest arrival as it was" with scenarios {
+  // With the wait, this delay is a minute over the limit of 72 hours.
+  refused = each(delay(72 * 60 - 129), divert([]), a_day_early(divert(under_way())))
+  with_server(() => {
+    _ = open_and_delay("a")
+    expect send("a", refused) == ["error bad_route"]
+    expect end_of(report("a", "09:20", 4.2)) == "11:10 east"
+    expect end_of(send("a", delay(72 * 60 - 130))) == "09:00 east"
+  })
+}
+
+test "a wait for the earliest arrival is warned of if the beam is full" with scenarios {
+  with_server(() => {
+    parked = [stop("10:30", 14.0), stop("11:30", 14.0)]
+    expect send("b", open("G", 10, parked)) == ["10:30-11:30 east"]
+    plan = open_and_delay("a")
+    expect plan.last_items(2) == ["10:06-10:30 east", "lost 10:30-11:10 no_capacity"]
+    expect receive("b") == []
+    expect send("b", position("09:10", 14.0)) == ["10:30-11:30 east"]
+  })
+}
+
+test "a position may still make up a delay from before departure" with scenarios {
+  with_server(() => {
+    _ = send("a", open("F", 4, [stop("09:30", 0.0), stop("11:10", 14.0)]))
+    expect end_of(send("a", delay(40))) == "11:50 east"
+
+    // It has left early, so the minute that has begun wasn't booked.
+    expect report("a", "09:40", 1.4).last_items(2)
+      == ["10:46-11:10 east", "lost 09:40-09:41 switching"]
   })
 }
 
