@@ -183,6 +183,48 @@ test "a flight that waits at its airport leaves when it was last said to, whatev
   }
 }
 
+// The model is in whole minutes, for a flight along the equator at a degree in ten minutes.
+test "a flight reaches its last waypoint when its news says, and waits for its earliest arrival" {
+  var rng = random.new(1), waits = 0
+  for _ in 0..300 {
+    var course = eastbound(), now = 70, departure = 100, reached = 200, earliest: Int? = none
+    for _ in 0..12 {
+      now += 1 + rng.below(20)
+      match rng.below(6) {
+        0 => {
+          (departure, reached, earliest) = (now, now + 100, none)
+          route = [waypoint(F64(departure), 0.0), waypoint(F64(reached), 10.0)]
+          course = course.diverted(route, at(F64(now)))
+        }
+        1 | 2 => {
+          delay = 1 + rng.below(40)
+          course = course.delayed(1m * delay, at(F64(now)))
+          if now < departure {
+            departure += delay
+          } else {
+            earliest = max(reached, earliest else reached) + delay
+          }
+
+          reached += delay
+        }
+        else => {
+          flown = 1 + rng.below(99)
+          course = course.seen_at(waypoint(F64(now), F64(flown) / 10.0))
+          (departure, reached) = (now, now + 100 - flown)
+        }
+      }
+
+      arrival = max(reached, earliest else reached)
+      expect course.expected.arrival() == at(F64(arrival))
+      expect course.is_at(F64(reached) - 0.5, 9.95) and course.is_at(F64(reached), 10.0)
+      expect course.is_at(F64(reached + arrival) / 2.0, 10.0)
+      if arrival > reached { waits += 1 }
+    }
+  }
+
+  expect waits > 300
+}
+
 test "a flight may report from its destination, or from beyond it" {
   expect eastbound().seen_at(waypoint(190.0, 10.0)).expected.arrival() == at(190.0) + 1s
   expect eastbound().seen_at(waypoint(210.0, 11.0)).expected.arrival() == at(217.0) + 25s

@@ -291,6 +291,66 @@ test "a position that's been overtaken by other news changes nothing, and a fres
   expect overtaken > 50
 }
 
+// Whether a minute is booked or warned of.
+fn Told.accounts_for(self, minute: Int) -> Bool {
+  slot_of(@booking, minute) is not :idle
+    or @outages.any(outage => outage.from <= minute < outage.until)
+}
+
+// Half of these routes have a hold or a stopover, and some return to where they began.
+fn any_winding_route(edit rng: random.Rng, now: F64) -> List<Waypoint> {
+  var waypoints = any_waypoints(edit rng, now + 5.0)
+  for _ in 0..rng.below(3) {
+    last = waypoints[waypoints.size - 1]
+    point = if rng.below(2) == 0 { last.point } else { waypoints[0].point }
+    waypoints.push(Waypoint { time: last.time + 1m * (1 + rng.below(20)), point })
+  }
+
+  waypoints
+}
+
+test "no position ends a flight's service and warnings before its last delay in the air said"
+    with Bookings = Ledger.new(List.filled(4, capacity)) {
+  network = equator_beams(longitudes, capacity)
+  var rng = random.new(1), checked = 0
+  for _ in 0..100 {
+    var now = 100.0, waypoints = any_winding_route(edit rng, now), promised: Moment? = none
+    var flight = Flight.open(network, "held", 1, Route.new(copy waypoints), at(now))
+    for _ in 0..20 {
+      now += rng.float() * 3.0
+      was = flight.told(network).route
+      match rng.below(8) {
+        0 => {
+          waypoints = any_winding_route(edit rng, now)
+          flight.revise(network, :diversion(copy waypoints), at(now))
+          promised = none
+        }
+        1 | 2 => {
+          delay = 1m * (1 + rng.below(30))
+          flight.revise(network, :delay(delay), at(now))
+          if was.departure() <= at(now) { promised = was.arrival() + delay }
+        }
+        else => {
+          // It's at one of its waypoints, where it's expected, or anywhere at all.
+          points = waypoints.map(stop => stop.point)
+            + [was.position(at(now)), any_waypoint(edit rng, now).point]
+          point = rng.choice(points) else panic("no places")
+          flight.revise(network, :position(Waypoint { time: at(now), point }), at(now))
+        }
+      }
+
+      arrival = promised else continue
+      told = flight.told(network)
+      for minute in flight.minute() + 1..minutes.containing(arrival - 1us) + 1 {
+        expect told.accounts_for(minute)
+        checked += 1
+      }
+    }
+  }
+
+  expect checked > 10_000
+}
+
 test "a route is taken exactly if it ended no more than an hour ago, however long ago it began"
     with Bookings = Ledger.new(List.filled(4, capacity)) {
   network = equator_beams(longitudes, capacity)
