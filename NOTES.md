@@ -12,12 +12,6 @@
   as it can, and among such plans has the fewest handovers.
 - **Can a flight have part of its demand, or push out another?** Here it can't. A beam carries all
   of a flight's demand or none, and capacity stays with the flight that booked it first.
-- **Where is a flight that's delayed after it's due to have left?** Here it has waited at its latest
-  position, or never left. So one that's really an hour out, has reported nothing and is delayed by
-  an hour is given the beams over its airport. It could instead wait where it's expected to be now.
-- **Should a delay in the air outlast the next position?** Here it doesn't, so a flight that reports
-  every minute loses such a delay, and the minutes that it booked. It could instead stay as the
-  earliest time of arrival.
 - **What should a call do if the server's clock jumps ahead and is then put right?** Here its time
   stands still, to protect the past. After a jump of a day, every position is refused and no plan
   changes until the flight is opened again. The server could instead end such calls.
@@ -34,6 +28,8 @@
 6. Passengers never lose a minute of service that the call wasn't warned of.
 7. No plan loses more minutes than it has to, or has more handovers than it needs for that.
 8. A route that ended over an hour ago never opens a call or changes a plan.
+9. No position makes a flight's service and warnings end before the arrival that its last delay in
+   the air gave, unless it has since been diverted.
 
 ## Other rules
 - A flight needs service in every UTC minute that its route touches, apart from the minute in which
@@ -55,13 +51,15 @@
   farther off makes it end later only if the flight can't get back in time.
 - A position within 10 km of the route's start, before the flight is due to leave, doesn't bring
   the departure forward. That includes a new route from the same airport, for a flight that's
-  overdue or has turned back. Any other position overrides earlier delays, so send a known hold as
-  a `divert`, with two waypoints at one place.
+  overdue or has turned back. Any other position overrides earlier delays, apart from the earliest
+  arrival. So send a hold along the way as a `divert`, with two waypoints at one place.
 - A position is refused if it's older than the last one, over a minute older than the last delay or
   diversion, over an hour old, or over a minute ahead of the server's clock. One that's less far
   ahead is taken as made now.
 - Delays add up. Once a flight is due to have left, a delay holds it at its latest position, or at
   the start of its latest route if it has reported none on that. It still needs service meanwhile.
+- For the earliest arrival, a flight is in the air from when it's first due to have left, or reports
+  that it has. So a delay sets one for a flight that's overdue at its gate, even on a new route.
 - Only an `open` or a `divert` is refused for a route that's over. A delay or a position is taken
   however long ago the flight was due to arrive, since it may be that late.
 - Freed capacity goes to whichever flight is planned next. There's no queue for it.

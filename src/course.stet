@@ -21,6 +21,10 @@ pub type Course {
   filed: Route,  // The route as it was given, moved in time by all that has happened since.
   pub readonly expected: Route,  // The latest position, if there is one, and what's left to fly.
   start: Size = 0,  // The waypoint of `filed` that the flight sets out from. See `diverted`.
+
+  // The arrival that the last delay in the air gave. A wait for it is in `expected`, and not in
+  // `filed`, so it has no part in matching positions.
+  pub readonly earliest_arrival: Moment? = none,
 }
 
 pub fn Course.new(take route: Route) -> Course { Course { filed: route, expected: route } }
@@ -34,12 +38,13 @@ fn Course.is_at_airport(self, point: Point) -> Bool {
 // Before departure, a delay moves the whole route. After that, the flight still needs service, so
 // it's taken to have waited at its latest position, or at the start if it has reported none.
 pub fn Course.delayed(self, delay: Duration, now: Moment) -> Course {
-  var expected = @expected.shifted(delay)
+  var expected = @expected.shifted(delay), earliest_arrival = @earliest_arrival
   if @has_departed(now) {
     expected = Route.new([@expected.waypoints[0]] + expected.waypoints)
+    earliest_arrival = expected.arrival()
   }
 
-  Course { filed: @filed.shifted(delay), expected, start: @start }
+  Course { filed: @filed.shifted(delay), expected, start: @start, earliest_arrival }
 }
 
 // Replaces the route. If a flight has departed and its new route begins in the future, it flies
@@ -57,9 +62,16 @@ pub fn Course.diverted(self, waypoints: [Waypoint], now: Moment) -> Course {
   Course.new(Route.new(copy waypoints))
 }
 
+// A flight that a position brings in before its earliest arrival waits at its last waypoint.
+pub fn Course.seen_at(self, report: Waypoint) -> Course {
+  course = @flown_from(report)
+  earliest = @earliest_arrival else return course
+  Course { ..course, expected: course.expected.waiting_until(earliest), earliest_arrival: earliest }
+}
+
 // The flight goes from a reported position to its next waypoint, and on from there at its filed
 // pace. So the position says how early or late it is, whatever was expected before.
-pub fn Course.seen_at(self, report: Waypoint) -> Course {
+fn Course.flown_from(self, report: Waypoint) -> Course {
   if @is_at_airport(report.point) and report.time < @filed.waypoints[@start].time {
     if not @has_departed(report.time) { return self }
 

@@ -83,7 +83,10 @@ test "a flight has departed from the very moment that it's due to" {
 test "a delay holds a flight at its latest position, until the next one" {
   held = eastbound().seen_at(waypoint(120.0, 2.0)).delayed(30m, at(121.0))
   expect held.is_at(149.0, 2.0) and held.expected.arrival() == at(230.0)
-  expect held.seen_at(waypoint(140.0, 3.0)).expected.arrival() == at(210.0)
+
+  moving = held.seen_at(waypoint(140.0, 3.0))
+  expect moving.is_at(209.0, 9.9) and moving.is_at(210.0, 10.0)
+  expect moving.expected.arrival() == at(230.0)
 }
 
 test "where a route passes a place twice, the time says which is meant" {

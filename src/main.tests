@@ -513,7 +513,10 @@ test "a further delay adds to the wait for the first" with scenarios {
   with_server(() => {
     _ = open_and_delay("a")
     expect end_of(send("a", delay(10))) == "11:20 east"
-    expect end_of(report("a", "09:20", 4.2)) == "11:20 east"
+
+    // It's farther on than it was taken to be, and too near west's edge for a handover.
+    expect report("a", "09:20", 4.2).last_items(2)
+      == ["10:06-11:20 east", "lost 09:21-09:22 switching"]
   })
 }
 

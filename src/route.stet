@@ -39,6 +39,13 @@ pub fn Route.shifted(self, by: Duration) -> Route {
   Route.new(@waypoints.map(waypoint => Waypoint { ..waypoint, time: waypoint.time + by }))
 }
 
+// Returns this route with a wait at its last waypoint, if it would otherwise end before `time`.
+pub fn Route.waiting_until(self, time: Moment) -> Route {
+  last = @waypoints[@waypoints.size - 1]
+  if last.time >= time { return self }
+  Route { waypoints: @waypoints + [Waypoint { ..last, time }] }
+}
+
 fn Route.count_reached(self, time: Moment) -> Size {
   @waypoints.partition_point(waypoint => waypoint.time <= time)
 }
