@@ -521,8 +521,10 @@ test "a further delay adds to the wait for the first" with scenarios {
 }
 
 test "a diversion clears a delay in the air" with scenarios {
+  pause = each(0s, 600ms)  // The new route begins at the moment that the diversion is taken.
   with_server(() => {
     _ = open_and_delay("a")
+    wait(pause)
     expect end_of(send("a", divert([stop("09:40", 7.0)]))) == "09:40 middle"
     expect end_of(report("a", "09:20", 4.2)) == "09:40 middle"
   })
