@@ -157,6 +157,20 @@ test "a flight that keeps to its schedule is never moved, however it circles or 
   }
 }
 
+test "a position that's on time moves nothing, wherever in a second it or a diversion falls" {
+  var rng = random.new(1)
+  for _ in 0..300 {
+    var now = at(100.0) + 1ms * rng.below(600_000), course = eastbound()
+    if rng.below(2) == 0 { course = course.diverted([waypoint(200.0, 12.0, 3.0)], now) }
+    route = copy course.expected
+    for _ in 0..8 {
+      now = now + 1ms * rng.below(600_000)
+      course = course.seen_at(Waypoint { time: now, point: route.position(now) })
+      expect course.expected.arrival() == at(200.0)
+    }
+  }
+}
+
 test "a flight that waits at its airport leaves when it was last said to, whatever came before" {
   var rng = random.new(1)
   for _ in 0..300 {
