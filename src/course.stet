@@ -138,8 +138,12 @@ fn nearest_on_leg(from: Waypoint, to: Waypoint, report: Waypoint) -> Waypoint {
   fraction = from.point.fraction_nearest(to.point, report.point)
     else return scheduled_on_leg(from, to, report.time)
   if fraction == 1.0 { return to }
+
+  // It's the lateness that's rounded, since a leg may begin partway through a second.
+  seconds_late =
+    (report.time - from.time).float_seconds() - (to.time - from.time).float_seconds() * fraction
   Waypoint {
-    time: from.time + from_seconds((to.time - from.time).float_seconds() * fraction),
+    time: report.time - from_seconds(seconds_late),
     point: from.point.toward(to.point, fraction),
   }
 }
