@@ -30,10 +30,13 @@
 8. A route that ended over an hour ago never opens a call or changes a plan.
 9. No position makes a flight's service and warnings end before the arrival that its last delay in
    the air gave, unless it has since been diverted.
+10. No call opens without a known token.
 
 ## Other rules
 - A flight needs service in every UTC minute that its route touches, apart from the minute in which
   its call opens.
+- A public address that has sent about 30 wrong tokens gets `try_later` in place of `bad_token`, and
+  one more guess every two seconds.
 - A flight has one call at a time. If a caller vanishes without closing its connection, the flight's
   name and capacity stay taken until TCP keepalive notices.
 - An open call may be silent for any time, and lasts past the flight's arrival. A connection is

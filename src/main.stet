@@ -26,6 +26,9 @@ claim never uses Bookings.revise except [
   flight.Flight.improve,
 ]
 
+// Only a call opens a flight, and it claims to check the token first.
+claim never uses flight.Flight.open except [talk.handle_connection]
+
 // The exit code is 2 for a bad setting, and 1 for any other failure.
 fn main() {
   Options { listen: address, beams: file } = cli.read<Options>("beams")

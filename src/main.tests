@@ -1,4 +1,5 @@
 // These tests run the real main on a simulated network and clock.
+import fake_net
 import json
 import net
 import tasks
@@ -711,6 +712,26 @@ test "a call has to begin with open and a known token" with scenarios {
     expect send_last("b", "hello") == ["error bad_message"]
     expect send_last("c", open("BA1").replace(token, "a guess")) == ["error bad_token"]
     expect send_last("d", open("two words")) == ["error bad_message"]
+  })
+}
+
+test "an address that keeps guessing is told to try later, and never opens a call" with scenarios {
+  with_server(() => {
+    began = Clock.now()
+    guesses = tasks.map_index(40, i => {
+      fake_net.at(fake_net.nth_address(1))  // Only a public address is limited.
+      socket = net.connect("127.0.0.1", scenarios.port)
+      socket.add("{open("BA{i}").replace(token, "a guess")}\n")
+      (summarize(socket.next() else panic("there was no reply")), socket)
+    })
+
+    expect Clock.now() - began < 1s
+    expect Set.of(guesses.map(((reply, _)) => reply.join(", ")))
+      == Set.of(["error bad_token", "error try_later"])
+
+    // The guessers haven't hung up, and this flight needs the whole of middle.
+    expect send("a", open("BA39", 6)) == eastbound_plan
+    for (_, socket) in guesses { expect socket.next() is none }
   })
 }
 

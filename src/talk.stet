@@ -32,6 +32,12 @@ pub fn handle_connection(
   network: Network,
   tokens: config.Tokens,
 ) {
+  // No call opens unless the token that it sent is known.
+  claim before Flight.open(_, _, _, _, _) {
+    last protocol.parse returned :open(open)
+      and last auth_throttle.verify_token_text(_, open.token, tokens) returned :valid(_)
+  }
+
   // Each line that's sent is a reply's JSON, and each plan in one is what `current_plan` just gave.
   claim before listener.Connection.send(_, bytes) {
     last Reply.line returned line and bytes == line.bytes
