@@ -2,6 +2,7 @@
 import fake_net
 import json
 import net
+import runtime
 import tasks
 import time
 import server/scenarios {
@@ -732,6 +733,20 @@ test "an address that keeps guessing is told to try later, and never opens a cal
     // The guessers haven't hung up, and this flight needs the whole of middle.
     expect send("a", open("BA39", 6)) == eastbound_plan
     for (_, socket) in guesses { expect socket.next() is none }
+  })
+}
+
+test "when memory is short, a new flight is refused and those in the air keep their calls"
+    with scenarios {
+  with_server(() => {
+    plan = send("a", open("F", 4, under_way()))
+    runtime.simulate_memory_shortage(true)
+    expect send_last("b", open("G", 2, under_way())) == ["error try_later"]
+    expect send("a", position("09:00", 1.4)) == plan
+
+    // This takes the rest of middle, so the refused call left nothing booked.
+    runtime.simulate_memory_shortage(false)
+    expect send("c", open("G", 2, under_way())) == plan
   })
 }
 

@@ -38,6 +38,9 @@ pub fn handle_connection(
       and last auth_throttle.verify_token_text(_, open.token, tokens) returned :valid(_)
   }
 
+  // What memory is left is kept for the flights that are already open.
+  claim before Flight.open(_, _, _, _, _) { last config.has_memory_for_growth returned true }
+
   // Each line that's sent is a reply's JSON, and each plan in one is what `current_plan` just gave.
   claim before listener.Connection.send(_, bytes) {
     last Reply.line returned line and bytes == line.bytes
