@@ -188,6 +188,13 @@ fn check_token(socket: net.Conn, token: Str, tokens: config.Tokens) {
 
 // The listener calls this whenever a connection ends, unless handle_connection returned normally.
 pub fn send_goodbye(socket: net.Conn, reason: listener.EndReason) {
+  // A caller who's turned away by a full server is told so.
+  claim if reason is :full {
+    any Reply.line(reply) returned line {
+      reply is :error(refusal) and refusal.code is :try_later and Net.write(_, line.bytes) called
+    }
+  }
+
   refusal = match reason {
     :full => server_full
     :draining => Refusal { code: :shutting_down, message: "the server is shutting down" }

@@ -1,6 +1,7 @@
 // Runs the built server on real sockets with the most beams that it allows. Hundreds of flights
-// open at once and compete for the same beams, and then the longest route is planned. Last, a
-// caller stops reading, and resets its call.
+// open at once and compete for the same beams, and then the longest route is planned. Then a
+// caller stops reading, and resets its call. Last, calls fill a server that has little memory.
+import error
 import exec
 import io
 import json { Json }
@@ -121,23 +122,63 @@ fn check_reset(port: net.Port) {
   panic("a reset didn't end the call")
 }
 
-fn main() {
-  program = Env.get("PROGRAM") else panic("PROGRAM isn't set")
-  port = settings.port("PORT") else panic("PORT isn't set")
-  io.save("beams.json", beam_file())
-  command = exec.any_program(program, ["--listen", "127.0.0.1:{port}", "--beams", "beams.json"])
-  start = exec.Start {
-    output: :pipe,
-    error: :inherit,
-    env: [exec.Variable { name: "TOKENS", value: "ops:{token}" }],
+// The server allows as many connections as fit in its memory, so this opens calls until it's full.
+fn check_full(port: net.Port) {
+  route = route_of(10, 45.0)
+  var calls = List<(net.Conn, List<u8>)>()
+  loop {
+    call = open_call(port, "F{calls.size}", route, 1)
+    reply = read_line(call)
+    if reply.contains("try_later") { break }
+    calls.push((call, reply))
+    if calls.size > 1000 { panic("the server never filled up") }
   }
 
-  :started(server) = exec.start(command, start) else panic("the server didn't start")
+  if calls.size < 100 { panic("the server only took {calls.size} calls") }
+
+  // This caller sends no open, so it can only be refused for want of a connection.
+  extra = net.connect("127.0.0.1", port)
+  refusal = json.parse(read_line(extra))
+  if refusal.at("type").text() != "error" or refusal.at("code").text() != "try_later" {
+    panic("a caller wasn't told that the server is full")
+  }
+
+  if extra.next() is not none { panic("a caller that was turned away wasn't cut off") }
+
+  for (call, plan) in calls {
+    at_gate = json.object()
+      .put("type", "position")
+      .put("time", Timestamp.of(Clock.now()))
+      .put("lat", route[0].lat)
+      .put("lon", route[0].lon)
+    call.add("{at_gate.finish()}\n")
+    if read_line(call) != plan { panic("an open call lost its plan") }
+  }
+}
+
+fn with_server(memory_limit: Str?, checks: fn(net.Port) fails error.Error | json.Error) {
+  program = Env.get("PROGRAM") else panic("PROGRAM isn't set")
+  port = settings.port("PORT") else panic("PORT isn't set")
+  command = exec.any_program(program, ["--listen", "127.0.0.1:{port}", "--beams", "beams.json"])
+  var env: List<exec.Variable> = [exec.Variable { name: "TOKENS", value: "ops:{token}" }]
+  if memory_limit is some(value) { env.push(exec.Variable { name: "STET_MEMORY", value }) }
+
+  :started(server) = exec.start(command, exec.Start { output: :pipe, error: :inherit, env })
+    else panic("the server didn't start")
   if Exec.stream(server, :output)?.next() is none { panic("the server didn't start") }
 
-  check_crowd(port)
-  check_longest_route(port)
-  check_reset(port)
+  checks(port)
 
   if exec.stop(server, :term, 10s) is not :exited(0) { panic("the server didn't stop cleanly") }
+}
+
+fn main() {
+  io.save("beams.json", beam_file())
+  with_server(none, port => {
+    check_crowd(port)
+    check_longest_route(port)
+    check_reset(port)
+  })
+
+  with_server("32M", port => check_full(port))
 }
