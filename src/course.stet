@@ -26,6 +26,7 @@ pub type Course {
   // `filed`, so it has no part in matching positions.
   pub readonly earliest_arrival: Moment? = none,
 }
+  claim if @earliest_arrival is some(earliest) { @expected.arrival() >= earliest }
 
 pub fn Course.new(take route: Route) -> Course { Course { filed: route, expected: route } }
 
@@ -38,7 +39,7 @@ fn Course.is_at_airport(self, point: Point) -> Bool {
 // Before departure, a delay moves the whole route. After that, the flight still needs service, so
 // it's taken to have waited at its latest position, or at the start if it has reported none.
 pub fn Course.delayed(self, delay: Duration, now: Moment) -> Course {
-  var expected = @expected.shifted(delay), earliest_arrival = @earliest_arrival
+  var expected = @expected.shifted(delay), earliest_arrival: Moment? = none
   if @has_departed(now) {
     expected = Route.new([@expected.waypoints[0]] + expected.waypoints)
     earliest_arrival = expected.arrival()

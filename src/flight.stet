@@ -33,6 +33,9 @@ pub unique type Flight {
 } cleanup Bookings.close(name)
   // No position is taken as made in the future.
   claim if @stale_before is some(time) { time <= @now }
+
+  // Only a flight in the air has an earliest arrival, so any further delay is one in the air too.
+  claim @course.earliest_arrival is none or @course.expected.departure() <= @now
   claim every method {
     @now >= old @now and @name == old @name and @latest_arrival == old @latest_arrival
   }
@@ -62,6 +65,7 @@ pub fn Flight.open(
   // A route that ended over an hour ago never opens a call.
   claim if Bookings.open called { route.arrival() >= now - 1h }
 
+  claim if succeeds { result.course.earliest_arrival is none }
   claim succeeds == Bookings.open returned true
   claim if succeeds { result.is_booked_inside(network) }
   claim if succeeds { result.is_booked_best(network) } except [Bookings.revise]
@@ -108,6 +112,20 @@ pub fn Flight.revise(edit self, network: Network, news: News, clock: Moment) use
     }
   }
 
+  // A delay in the air adds to the arrival, which becomes the earliest. Only a diversion clears it.
+  claim if succeeds {
+    match news {
+      :delay(delay) => if (old @course).expected.departure() <= @now {
+        @course.earliest_arrival == (old @course).expected.arrival() + delay
+      } else {
+        @course.earliest_arrival is none
+      }
+      :position(_) => @course.earliest_arrival == (old @course).earliest_arrival
+      :diversion(_) => @course.earliest_arrival is none
+    }
+  }
+
+  claim if succeeds { @course.expected.arrival() <= @latest_arrival }
   claim succeeds == Bookings.revise called
   claim if succeeds { @is_booked_inside(network) }
   claim if succeeds { @is_booked_best(network) } except [Bookings.revise]
@@ -217,6 +235,15 @@ pub fn Flight.booking(self) -> Booking {
 pub fn Flight.outages(self, network: Network, booking: Booking) -> List<Outage> {
   claim every minute: Int {
     outages.includes(result, minute) == @loses(network, booking, minute)
+  }
+
+  // Every minute from now that begins before the earliest arrival is booked or warned of.
+  claim if @course.earliest_arrival is some(earliest) {
+    every minute: Int {
+      if minute >= max(@minute(), booking.start) and minute * 60_000_000 < earliest.micros() {
+        booking.slot_at(minute) is not :idle or outages.includes(result, minute)
+      }
+    }
   }
 
   claim every outage in result { outage.admits_coverage(network, @course.expected) }
