@@ -1,24 +1,5 @@
 # Notes
 
-## Open questions
-- **What if a flight leaves a beam that it can no longer give up?** The spec says that a flight uses
-  a beam only while inside it, and also that a revision leaves a handover under way untouched. A
-  diversion can set the two against each other, and can do the same in the minute that has already
-  begun. The booking then stays, but those minutes don't count as service, and the call is warned.
-- **What is a handover?** The spec doesn't say. Here it lasts a set number of whole minutes, in
-  which the flight is inside both beams and holds its demand in both, so service doesn't break.
-  Where that can't be done, the flight is without service for at least a minute between the beams.
-- **Which matters more, few handovers or short gaps?** Here it's gaps. A plan loses as few minutes
-  as it can, and among such plans has the fewest handovers.
-- **Can a flight have part of its demand, or push out another?** Here it can't. A beam carries all
-  of a flight's demand or none, and capacity stays with the flight that booked it first.
-- **What should a call do if the server's clock jumps ahead and is then put right?** Here its time
-  stands still, to protect the past. After a jump of a day, every position is refused and no plan
-  changes until the flight is opened again. The server could instead end such calls.
-- **Should a diversion be refused when memory is short?** Here only `open` is. A call is allowed
-  about 128 KB, which suits a flight of 16 hours, but one of 72 takes three times that. If many are
-  diverted to such routes near the process's memory limit, some of their calls are reset.
-
 ## What must always hold
 1. No beam is ever booked beyond its capacity, in any minute.
 2. A flight is only given service from a beam in minutes that it spends wholly inside that beam.
@@ -33,6 +14,14 @@
 10. No call opens without a known token.
 
 ## Other rules
+- A handover lasts a set number of whole minutes, in which the flight is inside both beams and holds
+  its demand in both. Where that can't be done, it's without service for at least a minute between.
+- Short gaps come before few handovers. A plan loses as few minutes as it can, and among such plans
+  has the fewest handovers.
+- If a flight leaves a beam in a minute that has begun, or in a handover that's under way, the
+  booking stays. Those minutes don't count as service, and the call is warned with `left_beam`.
+- A beam carries all of a flight's demand or none, and capacity stays with the flight that booked it
+  first.
 - A flight needs service in every UTC minute that its route touches, apart from the minute in which
   its call opens.
 - A public address that has sent about 30 wrong tokens gets `try_later` in place of `bad_token`, and
@@ -60,10 +49,13 @@
   diversion, over an hour old, or over a minute ahead of the server's clock. One that's less far
   ahead is taken as made now.
 - Delays add up. Once a flight is due to have left, a delay holds it at its latest position, or at
-  the start of its latest route if it has reported none on that. It still needs service meanwhile.
+  the start of its latest route if it has reported none on that. So one that has never reported or
+  diverted has waited at its airport. It still needs service meanwhile.
 - For the earliest arrival, a flight is in the air from when it's first due to have left, or reports
   that it has. So a delay sets one for a flight that's overdue at its gate, even on a new route.
 - Only an `open` or a `divert` is refused for a route that's over. A delay or a position is taken
   however long ago the flight was due to arrive, since it may be that late.
 - Freed capacity goes to whichever flight is planned next. There's no queue for it.
-- If the server's clock is set back, an open call's time stands still until the clock catches up.
+- If the server's clock is set back, even to put right a jump ahead, an open call's time stands
+  still until the clock catches up. Its positions and diversions are judged by the call's time.
+- Only `open` is refused when memory is short.
