@@ -65,7 +65,10 @@ pub fn Flight.open(
   // A route that ended over an hour ago never opens a call.
   claim if Bookings.open called { route.arrival() >= now - 1h }
 
-  claim if succeeds { result.course.earliest_arrival is none }
+  claim if succeeds {
+    result.course.earliest_arrival is none and result.latest_arrival == now + 72h
+  }
+
   claim succeeds == Bookings.open returned true
   claim if succeeds { result.is_booked_inside(network) }
   claim if succeeds { result.is_booked_best(network) } except [Bookings.revise]

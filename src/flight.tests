@@ -297,7 +297,7 @@ fn Told.accounts_for(self, minute: Int) -> Bool {
     or @outages.any(outage => outage.from <= minute < outage.until)
 }
 
-// Half of these routes have a hold or a stopover, and some return to where they began.
+// Some of these routes have a hold or a stopover, and some return to where they began.
 fn any_winding_route(edit rng: random.Rng, now: F64) -> List<Waypoint> {
   var waypoints = any_waypoints(edit rng, now + 5.0)
   for _ in 0..rng.below(3) {
