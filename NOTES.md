@@ -5,23 +5,33 @@
 2. A flight is only given service from a beam in minutes that it spends wholly inside that beam.
 3. A revision never changes a minute that has begun, or a handover that is under way.
 4. However a call ends, all of its future capacity is free for other flights.
-5. Nothing that one call does changes another flight's plan for the worse.
+5. Nothing that one call does changes another flight's plan for the worse, except that it may lower
+   that flight's units, though never below its least.
 6. Passengers never lose a minute of service that the call wasn't warned of.
 7. No plan loses more minutes than it has to, or has more handovers than it needs for that.
 8. A route that ended over an hour ago never opens a call or changes a plan.
 9. No position makes a flight's service and warnings end before the arrival that its last delay in
    the air gave, unless it has since been diverted.
 10. No call opens without a known token.
+11. Sharing never costs a minute of service. Every flight has the beams and warnings that it would
+    have if all asked for just their least.
+12. A flight's units lie between its least and its demand, and a beam's never add up to more than
+    its capacity. In minutes to come, none is left over while a flight on that beam, outside a
+    handover, is short of its demand.
+13. A call is told of every change to its units, at the latest as the first changed minute begins.
 
 ## Other rules
 - A handover lasts a set number of whole minutes, in which the flight is inside both beams and holds
-  its demand in both. Where that can't be done, it's without service for at least a minute between.
+  its least in both. Where that can't be done, it's without service for at least a minute between.
 - Short gaps come before few handovers. A plan loses as few minutes as it can, and among such plans
   has the fewest handovers.
 - If a flight leaves a beam in a minute that has begun, or in a handover that's under way, the
   booking stays. Those minutes don't count as service, and the call is warned with `left_beam`.
-- A beam carries all of a flight's demand or none, and capacity stays with the flight that booked it
-  first.
+- A beam carries all of a flight's least or none, and a least stays with the flight that booked it
+  first. A `least` of null counts as left out.
+- Once a minute has begun, a flight's units in it never change, even if another flight ends.
+- A call gets its `update` about units even while it's partway through sending a line. That gives
+  it no more time to finish the line.
 - A flight needs service in every UTC minute that its route touches, apart from the minute in which
   its call opens.
 - A public address that has sent about 30 wrong tokens gets `try_later` in place of `bad_token`, and
@@ -55,7 +65,9 @@
   that it has. So a delay sets one for a flight that's overdue at its gate, even on a new route.
 - Only an `open` or a `divert` is refused for a route that's over. A delay or a position is taken
   however long ago the flight was due to arrive, since it may be that late.
-- Freed capacity goes to whichever flight is planned next. There's no queue for it.
+- Room for a least that's freed goes to whichever flight is planned next. There's no queue for it.
 - If the server's clock is set back, even to put right a jump ahead, an open call's time stands
   still until the clock catches up. Its positions and diversions are judged by the call's time.
+  Its past units stay too, unless another flight then books one of those minutes and the beam can't
+  carry both. That minute is shared again, since rules 11 and 12 come first.
 - Only `open` is refused when memory is short.
