@@ -8,10 +8,10 @@ fn two_handovers() -> Booking {
     :handover(1, 2),
     :on(2),
   ]
-  Booking { demand: 3, start: 10, slots }
+  Booking { least: 3, start: 10, slots }
 }
 
-test "a handover holds the demand in both beams" {
+test "a handover holds the least in both beams" {
   booking = two_handovers()
   expect [0, 1, 2].map(beam => booking.units(u16(beam), 11)) == [3, 3, 0]
   expect booking.units(0, 9) == 0 and booking.units(2, 16) == 0
@@ -30,6 +30,6 @@ test "a revision replaces only what isn't settled" {
 }
 
 test "a revision after the booking's end leaves the minutes between idle" {
-  booking = Booking { demand: 1, start: 10, slots: [:on(0)] }
+  booking = Booking { least: 1, start: 10, slots: [:on(0)] }
   expect booking.revised(12, [:on(1)]).slots == [:on(0), :idle, :idle, :on(1)]
 }

@@ -45,12 +45,12 @@ pub type News = delay(Duration) | diversion(List<Waypoint>) | position(Waypoint)
 pub fn Flight.open(
   network: Network,
   name: Str,
-  demand: Demand,
+  least: Demand,
   take route: Route,
   now: Moment,
 ) -> Flight uses Bookings {
   claim before Bookings.open(opened, units, start) {
-    opened == name and units == demand and start == minutes.containing(now) + 1
+    opened == name and units == least and start == minutes.containing(now) + 1
   }
 
   // A call that's refused can't revise the flight of the call that has its name.
@@ -76,7 +76,7 @@ pub fn Flight.open(
   check_not_over(route.arrival(), now)
   latest_arrival = now + 1m * horizon_minutes
   if route.arrival() > latest_arrival { fail Rejection.too_far_ahead }
-  if not Bookings.open(name, demand, minutes.containing(now) + 1) { fail Rejection.in_use }
+  if not Bookings.open(name, least, minutes.containing(now) + 1) { fail Rejection.in_use }
   flight = Flight { name, course: Course.new(route), latest_arrival, now }
   flight.book(flight.best_rest(network, flight.booking()))
   flight

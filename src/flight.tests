@@ -58,7 +58,7 @@ fn expect_not_overbooked(bookings: [Booking]) {
   for booking in bookings {
     for i, slot in booking.slots {
       for beam in beams_of(slot) {
-        loads.get_or_insert((beam, booking.start + i), 0) += booking.demand
+        loads.get_or_insert((beam, booking.start + i), 0) += booking.least
       }
     }
   }
@@ -115,8 +115,8 @@ fn beams_over(route: Route, minute: Int) -> List<u16> {
 fn usable_beams(told: Told, others: [Booking], minute: Int) -> List<u16> {
   beams_over(told.route, minute).filter(beam => {
     load =
-      others.sum(other => if beams_of(slot_of(other, minute)).has(beam) { other.demand } else { 0 })
-    load + told.booking.demand <= capacity
+      others.sum(other => if beams_of(slot_of(other, minute)).has(beam) { other.least } else { 0 })
+    load + told.booking.least <= capacity
   })
 }
 

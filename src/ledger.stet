@@ -36,16 +36,16 @@ pub fn Ledger.new(take capacities: List<Capacity>) -> Ledger { Ledger { capaciti
 pub fn Ledger.booking(self, flight: Str) -> Booking? { @bookings.get(flight) }
 
 // Gives a flight an empty booking. Returns false if it's already open.
-pub fn Ledger.open(edit self, flight: Str, demand: Demand, start: Minute) -> Bool {
+pub fn Ledger.open(edit self, flight: Str, least: Demand, start: Minute) -> Bool {
   claim never panics
   claim result == not (old @bookings).has(flight)
-  claim if result { @bookings.get(flight) == Booking { demand, start } }
+  claim if result { @bookings.get(flight) == Booking { least, start } }
   claim every other: Text {
     (result and other == flight) or @bookings.get(other) == (old @bookings).get(other)
   }
 
   if @bookings.has(flight) { return false }
-  @bookings[flight] = Booking { demand, start }
+  @bookings[flight] = Booking { least, start }
   true
 }
 
@@ -53,11 +53,11 @@ pub fn Ledger.open(edit self, flight: Str, demand: Demand, start: Minute) -> Boo
 pub fn Ledger.has_room(self, flight: Str, beam: BeamId, minute: Int) -> Bool {
   claim result
     == (@bookings.get(flight) is some(own)
-      and booked(@bookings, beam, minute) - own.units(beam, minute) + own.demand
+      and booked(@bookings, beam, minute) - own.units(beam, minute) + own.least
         <= capacity_of(@capacities, beam))
 
   own = @bookings.get(flight) else return false
-  @loads.of(beam, minute) - own.units(beam, minute) + own.demand <= capacity_of(@capacities, beam)
+  @loads.of(beam, minute) - own.units(beam, minute) + own.least <= capacity_of(@capacities, beam)
 }
 
 fn Ledger.fits(self, flight: Str, booking: Booking) -> Bool {
@@ -99,8 +99,8 @@ pub fn Ledger.revise(edit self, flight: Str, now: Minute, rest: [Slot]) -> Bool 
   revised = was.revised(now, rest)
   if not @fits(flight, revised) { return false }
 
-  @loads.add(was, -was.demand)
-  @loads.add(revised, revised.demand)
+  @loads.add(was, -was.least)
+  @loads.add(revised, revised.least)
   @bookings[flight] = revised
   true
 }
@@ -114,7 +114,7 @@ pub fn Ledger.close(edit self, flight: Str) {
   }
 
   was = @bookings.swap_remove(flight) else return
-  @loads.add(was, -was.demand)
+  @loads.add(was, -was.least)
 }
 
 // The units that are booked, by beam and minute. A load of 0 has no entry, so it takes no memory.
