@@ -32,3 +32,18 @@ pub fn equator_beams(longitudes: [F64], capacity: Int, handover_minutes: Int = 2
 pub fn is_at(point: Point, longitude: F64, latitude: F64 = 0.0) -> Bool {
   point.km_to(Point.at(latitude, longitude)) < 0.01
 }
+
+// The model of sharing a beam. Each flight is a demand and a least, in the order that they opened.
+pub fn one_unit_at_a_time(flights: [(Int, Int)], capacity: Int) -> List<Int> {
+  var units = flights.map(flight => flight.1)
+  for _ in units.sum()..capacity {
+    var next: Int? = none
+    for i, (demand, _) in flights {
+      if units[i] < demand and (next is none or units[i] < units[next else i]) { next = i }
+    }
+
+    units[next else break] += 1
+  }
+
+  units
+}
