@@ -3,6 +3,7 @@
 import ./earth { Circle, Point }
 import ./network { Beam, Network }
 import ./route { Route, Waypoint }
+import ./spare { Ask }
 
 // The time that's this many minutes after the start of minute 0.
 pub fn at(minute: F64) -> Moment {
@@ -32,6 +33,9 @@ pub fn equator_beams(longitudes: [F64], capacity: Int, handover_minutes: Int = 2
 pub fn is_at(point: Point, longitude: F64, latitude: F64 = 0.0) -> Bool {
   point.km_to(Point.at(latitude, longitude)) < 0.01
 }
+
+// A flight that needs all of its demand.
+pub fn exactly(units: Int) -> Ask { Ask { least: units, demand: units } }
 
 // The model of sharing a beam. Each flight is a demand and a least, in the order that they opened.
 pub fn one_unit_at_a_time(flights: [(Int, Int)], capacity: Int) -> List<Int> {

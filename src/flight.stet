@@ -2,7 +2,7 @@
 // between the making of a plan and its entry in the ledger. `uses Bookings` keeps it that way.
 part flight_terms, proofs/flight
 
-import ./booking { Booking, Demand, Slot, held_in }
+import ./booking { Booking, Slot, held_in }
 import ./course { Course }
 import ./ledger { Bookings }
 import ./minutes { Minute }
@@ -10,6 +10,7 @@ import ./network { BeamId, Cover, Network, is_in_order, offers }
 import ./outages { Outage }
 import ./planner
 import ./route { Route, Waypoint }
+import ./spare { Ask }
 
 // A flight has to arrive within this time of its call's opening, which bounds what it holds.
 pub const horizon_minutes = 72 * 60
@@ -30,7 +31,7 @@ pub unique type Flight {
   latest_arrival: Moment,
   stale_before: Moment? = none,  // A position from before this would undo newer news.
   now: Moment,  // This never goes back, so setting the clock back can't reopen the past.
-} cleanup Bookings.close(name)
+} cleanup leave(name)
   // No position is taken as made in the future.
   claim if @stale_before is some(time) { time <= @now }
 
@@ -40,17 +41,14 @@ pub unique type Flight {
     @now >= old @now and @name == old @name and @latest_arrival == old @latest_arrival
   }
 
+fn leave(name: Str) { Bookings.close(name, minutes.containing(Clock.now())) }
+
 pub type News = delay(Duration) | diversion(List<Waypoint>) | position(Waypoint)
 
-pub fn Flight.open(
-  network: Network,
-  name: Str,
-  least: Demand,
-  take route: Route,
-  now: Moment,
-) -> Flight uses Bookings {
-  claim before Bookings.open(opened, units, start) {
-    opened == name and units == least and start == minutes.containing(now) + 1
+pub fn Flight.open(network: Network, name: Str, ask: Ask, take route: Route, now: Moment) -> Flight
+    uses Bookings {
+  claim before Bookings.open(opened, asked, start) {
+    opened == name and asked == ask and start == minutes.containing(now) + 1
   }
 
   // A call that's refused can't revise the flight of the call that has its name.
@@ -76,7 +74,7 @@ pub fn Flight.open(
   check_not_over(route.arrival(), now)
   latest_arrival = now + 1m * horizon_minutes
   if route.arrival() > latest_arrival { fail Rejection.too_far_ahead }
-  if not Bookings.open(name, least, minutes.containing(now) + 1) { fail Rejection.in_use }
+  if not Bookings.open(name, ask, minutes.containing(now) + 1) { fail Rejection.in_use }
   flight = Flight { name, course: Course.new(route), latest_arrival, now }
   flight.book(flight.best_rest(network, flight.booking()))
   flight

@@ -2,7 +2,7 @@
 // step. The checks read the slots and measure distances themselves.
 import random
 import ./earth { Point }
-import ./fixtures { at, equator_beams, waypoint }
+import ./fixtures { at, equator_beams, exactly, waypoint }
 import ./ledger { Ledger }
 
 const longitudes = [0.0, 5.0, 7.0, 12.0]
@@ -200,7 +200,8 @@ fn fly_at_random(network: Network, seed: Int) {
     match action {
       :open => if flights[who] is none {
         route = Route.new(any_waypoints(edit rng, now))
-        flights[who] = Flight.open(network, "{who}", 1 + rng.below(capacity), route, at(now))
+        flights[who] =
+          Flight.open(network, "{who}", exactly(1 + rng.below(capacity)), route, at(now))
         is_replanned = true
       }
       :close => if rng.below(3) == 0 { flights[who] = none }
@@ -256,7 +257,7 @@ test "the rules hold through random flights, and afterward all capacity is free"
   network = equator_beams(longitudes, capacity, handover_minutes)
   for seed in 0..seeds { fly_at_random(network, seed) }
 
-  expect Bookings.open("last", capacity, 0)
+  expect Bookings.open("last", exactly(capacity), 0)
   expect every beam in 0..4 {
     every minute in 0..500 { Bookings.has_room("last", u16(beam), minute) }
   }
@@ -268,7 +269,8 @@ test "a position that's been overtaken by other news changes nothing, and a fres
   var rng = random.new(1), overtaken = 0
   for _ in 0..30 {
     var now = 100.0, newest = 0.0
-    var flight = Flight.open(network, "late", 1, Route.new(any_waypoints(edit rng, now)), at(now))
+    var flight =
+      Flight.open(network, "late", exactly(1), Route.new(any_waypoints(edit rng, now)), at(now))
     for _ in 0..20 {
       now += rng.float() * 3.0
       action = rng.choice([Action.delay, :divert, :report, :report]) else panic("no actions")
@@ -315,7 +317,7 @@ test "no position ends a flight's service and warnings before its last delay in 
   var rng = random.new(1), checked = 0
   for _ in 0..100 {
     var now = 100.0, waypoints = any_winding_route(edit rng, now), promised: Moment? = none
-    var flight = Flight.open(network, "held", 1, Route.new(copy waypoints), at(now))
+    var flight = Flight.open(network, "held", exactly(1), Route.new(copy waypoints), at(now))
     for _ in 0..20 {
       now += rng.float() * 3.0
       was = flight.told(network).route
@@ -360,13 +362,16 @@ test "a route is taken exactly if it ended no more than an hour ago, however lon
   waypoints = [Waypoint { ..waypoint(0.0, 0.0), time: end.time - each(1s, 1h, 100h) }, end]
 
   var is_opened = true
-  _ = Flight.open(network, "new", 1, Route.new(copy waypoints), now) catch _ { is_opened = false }
+  _ = Flight.open(network, "new", exactly(1), Route.new(copy waypoints), now) catch _ {
+    is_opened = false
+  }
+
   expect is_opened == (age <= 1h)
 
   // This flight is in the air, or has yet to leave. Its call's time outlasts a clock that's set
   // back.
   route = Route.new([waypoint(each(90.0, 110.0), 0.0), waypoint(150.0, 9.0)])
-  var flight = Flight.open(network, "diverted", 1, route, now), is_diverted = true
+  var flight = Flight.open(network, "diverted", exactly(1), route, now), is_diverted = true
   was = flight.told(network)
   flight.revise(network, :diversion(copy waypoints), now - each(0s, 2h)) catch _ {
     is_diverted = false
@@ -414,7 +419,7 @@ test "odd news is either refused and changes nothing, or planned by the rules"
   for _ in 0..100 {
     var now = 100.0
     route = Route.new([waypoint(105.0, 0.0), waypoint(150.0, 9.0)])
-    var flight = Flight.open(network, "odd", 1, route, at(now))
+    var flight = Flight.open(network, "odd", exactly(1), route, at(now))
     for _ in 0..20 {
       now += F64(rng.below(3))
       (was, course, stale_before) = (flight.booking(), copy flight.course, flight.stale_before)

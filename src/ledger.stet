@@ -1,17 +1,25 @@
-// Every open flight's booking, and the load that they put on each beam in each minute. All calls
-// share one ledger and edit it in place, where a panic would end the server, so each method that
-// edits it has to claim that it never panics.
+// Every open flight's booking, the load that they put on each beam in each minute, and how what's
+// left is shared. All calls share one ledger and edit it in place, where a panic would end the
+// server, so each method that edits it has to claim that it never panics.
 
-import ./booking { Booking, Demand, Slot }
+import ./booking { Booking, Slot }
 import ./minutes { Minute }
 import ./network { BeamId, Capacity }
+import ./shares { Shares }
+import ./spare { Ask }
 
-pub shared port Bookings = Ledger { open, booking, has_room, revise, close }
+pub shared port Bookings = Ledger { open, booking, has_room, revise, units, close }
 
 pub type Ledger {
   capacities: List<Capacity>,
   bookings: Map<Text, Booking> = Map(),
   loads: Loads = Loads {},
+  shares: Shares = Shares.new(),
+
+  // Where calls that ended in the minute `freed_in` left room that hasn't been shared yet. Many may
+  // end at once, as in a shutdown, so that's put off until some flight's units are needed.
+  freed: Set<(BeamId, Int)> = Set(),
+  freed_in: Minute = 0,
 }
   // No beam is overbooked in any minute.
   claim every beam: BeamId, minute: Int {
@@ -36,16 +44,17 @@ pub fn Ledger.new(take capacities: List<Capacity>) -> Ledger { Ledger { capaciti
 pub fn Ledger.booking(self, flight: Str) -> Booking? { @bookings.get(flight) }
 
 // Gives a flight an empty booking. Returns false if it's already open.
-pub fn Ledger.open(edit self, flight: Str, least: Demand, start: Minute) -> Bool {
+pub fn Ledger.open(edit self, flight: Str, ask: Ask, start: Minute) -> Bool {
   claim never panics
   claim result == not (old @bookings).has(flight)
-  claim if result { @bookings.get(flight) == Booking { least, start } }
+  claim if result { @bookings.get(flight) == Booking { least: ask.least, start } }
   claim every other: Text {
     (result and other == flight) or @bookings.get(other) == (old @bookings).get(other)
   }
 
   if @bookings.has(flight) { return false }
-  @bookings[flight] = Booking { least, start }
+  @bookings[flight] = Booking { least: ask.least, start }
+  @shares.open(flight, ask, start)
   true
 }
 
@@ -99,22 +108,78 @@ pub fn Ledger.revise(edit self, flight: Str, now: Minute, rest: [Slot]) -> Bool 
   revised = was.revised(now, rest)
   if not @fits(flight, revised) { return false }
 
+  var changed = Set<(BeamId, Int)>()
+  if not @shares.is_empty() { add_changes(edit changed, was, revised, now) }
   @loads.add(was, -was.least)
   @loads.add(revised, revised.least)
+  @shares.rebook(flight, revised)
   @bookings[flight] = revised
+  share_out(edit @shares, changed, @capacities, @loads)
   true
 }
 
-// Takes a flight out of the ledger, with all that it holds.
-pub fn Ledger.close(edit self, flight: Str) {
+// Returns the units that a flight has in each slot of its booking, or none if it isn't open.
+pub fn Ledger.units(edit self, flight: Str, now: Minute) -> List<Int>? {
+  claim never panics
+
+  @share_freed()
+  @shares.keep_time(flight, now)
+  @shares.units(flight, try @bookings.get(flight))
+}
+
+// Takes a flight out of the ledger, with all that it holds. The others gain nothing from that in a
+// minute that has begun.
+pub fn Ledger.close(edit self, flight: Str, now: Minute) {
   claim never panics
   claim not @bookings.has(flight)
   claim every other: Text {
     other == flight or @bookings.get(other) == (old @bookings).get(other)
   }
 
+  if now != @freed_in { @share_freed() }
+  @freed_in = now
   was = @bookings.swap_remove(flight) else return
   @loads.add(was, -was.least)
+  @shares.close(flight)
+  if not @shares.is_empty() {
+    add_changes(edit @freed, was, Booking { ..was, slots: [] }, now)
+  }
+}
+
+fn Ledger.share_freed(edit self) {
+  share_out(edit @shares, @freed, @capacities, @loads)
+  @freed = Set()
+}
+
+// Adds each beam and minute after `now` that two bookings of a flight use differently.
+fn add_changes(edit changed: Set<(BeamId, Int)>, was: Booking, revised: Booking, now: Minute) {
+  for minute in max(now + 1, min(was.start, revised.start))..max(was.end(), revised.end()) {
+    if was.slot_at(minute) == revised.slot_at(minute) { continue }
+    add_held(edit changed, was.slot_at(minute), minute)
+    add_held(edit changed, revised.slot_at(minute), minute)
+  }
+}
+
+fn add_held(edit changed: Set<(BeamId, Int)>, slot: Slot, minute: Int) {
+  match slot {
+    :idle => {}
+    :on(beam) => changed.add((beam, minute))
+    :handover(from, to) => changed.extend([(from, minute), (to, minute)])
+  }
+}
+
+fn share_out(
+  edit shares: Shares,
+  changed: Set<(BeamId, Int)>,
+  capacities: [Capacity],
+  loads: Loads,
+) {
+  for (beam, minute) in changed {
+    load = loads.of(beam, minute)
+    if load > 0 {
+      shares.share(beam, minute, capacity_of(capacities, beam) - load)
+    }
+  }
 }
 
 // The units that are booked, by beam and minute. A load of 0 has no entry, so it takes no memory.

@@ -9,6 +9,7 @@ import ./ledger { Bookings }
 import ./network { Network }
 import ./protocol { Refusal, Reply }
 import ./route { BadRoute, Route }
+import ./spare { Ask }
 
 const max_line_size = 256 << 10
 const server_full = Refusal { code: :try_later, message: "the server is full" }
@@ -146,7 +147,13 @@ fn open_flight(
 
   or_refuse(() => {
     route = Route.new(open.route.map(waypoint => waypoint.on_earth()))
-    Flight.open(network, open.flight, open.demand, route, Clock.now())
+    Flight.open(
+      network,
+      open.flight,
+      Ask { least: open.demand, demand: open.demand },
+      route,
+      Clock.now(),
+    )
   })
 }
 
