@@ -232,6 +232,11 @@ pub fn Flight.booking(self) -> Booking {
   Bookings.booking(@name) else panic("a Flight is in the ledger")
 }
 
+// Returns the units that the flight has in each slot of its booking.
+pub fn Flight.units(self) -> List<Int> {
+  Bookings.units(@name, @minute()) else panic("a Flight is in the ledger")
+}
+
 // Returns the outages that the flight has with this booking, from the current minute on.
 pub fn Flight.outages(self, network: Network, booking: Booking) -> List<Outage> {
   claim every minute: Int {

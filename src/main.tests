@@ -40,7 +40,8 @@ fn span(node: json.Node) -> Text {
 
 fn summarize_step(step: json.Node) -> Text {
   target = if step.at("handover_to").opt_text() is some(name) { ">{name}" } else { "" }
-  "{span(step)} {step.at("beam").text()}{target}"
+  units = if step.at("units").opt_int() is some(count) { " {count}" } else { "" }
+  "{span(step)} {step.at("beam").text()}{target}{units}"
 }
 
 fn summarize_warning(warning: json.Node) -> Text {
@@ -788,5 +789,70 @@ test "the server doesn't start without tokens, or with a bad beam file" with sce
   scenarios.run(main, autostart: false, files: [("good", three_beams), ("bad", bad)], () => {
     expect run_command("--listen 127.0.0.1:8090 --beams good").exit_code == 2
     expect run_command("TOKENS=ops:{token} --listen 127.0.0.1:8090 --beams bad").exit_code == 2
+  })
+}
+
+fn with_least(line: Str, least: Str) -> Text {
+  line.replace(`"route"`, "\"least\":{least},\"route\"")
+}
+
+fn open_sharing(flight: Str, demand: Int, least: Int, route: [Stop] = under_way()) -> Text {
+  with_least(open(flight, demand, route), "{least}")
+}
+
+fn parked_at(lon: F64, from: Str = "08:50", until: Str = "10:00") -> List<Stop> {
+  [stop(from, lon), stop(until, lon)]
+}
+
+// The plan of a flight that's `under_way`, and has room in every beam.
+const usual_plan: List<Text> = [
+  "09:01-09:14 west",
+  "09:14-09:16 west>middle",
+  "09:16-10:04 middle",
+  "10:04-10:06 middle>east",
+  "10:06-10:30 east",
+]
+
+fn usual_plan_with(units: [Int]) -> List<Text> {
+  List.filled_by(usual_plan.size, i => "{usual_plan[i]} {units[i]}")
+}
+
+test "a flight alone has its demand outside handovers, and is told so if it gave a least"
+    with scenarios {
+  with_server(() => {
+    expect send("a", open_sharing("A", 4, 2)) == usual_plan_with([4, 2, 4, 2, 4])
+    close("a")
+    expect send("b", open_sharing("A", 4, 4)) == usual_plan_with([4, 4, 4, 4, 4])
+    close("b")
+    expect send("c", open("A", 4, under_way())) == usual_plan
+    close("c")
+    expect send("d", with_least(open("A", 4, under_way()), "null")) == usual_plan
+  })
+}
+
+test "a least that isn't a whole number from 1 to the demand books nothing" with scenarios {
+  least = each("0", "5", "1.5", "-1", `"2"`)
+  with_server(() => {
+    expect send_last("a", with_least(open("A", 4, under_way()), least)) == ["error bad_message"]
+    expect send("b", open("A", 6, under_way())) == usual_plan
+  })
+}
+
+test "each reply gives the units as they then stand" with scenarios {
+  with_server(() => {
+    expect send("a", open_sharing("A", 10, 5, parked_at(0.0))) == ["09:01-10:00 west 10"]
+    expect send("b", open_sharing("B", 10, 1, parked_at(0.0))) == ["09:01-10:00 west 5"]
+    expect send("c", open_sharing("C", 2, 1, parked_at(0.0))) == ["09:01-10:00 west 2"]
+    expect send("a", position("09:00", 0.0)) == ["09:01-10:00 west 5"]
+    expect send("b", position("09:00", 0.0)) == ["09:01-10:00 west 3"]
+  })
+}
+
+test "a beam of a billion units is shared to the last one, for 70 hours" with scenarios {
+  route = [stop("08:50", 0.0), Stop { time: "2027-03-04T06:50:00Z", lon: 0.0 }]
+  with_beams(three_beams.replace(": 10}", ": 1000000000}"), () => {
+    for name in ["a", "b", "c"] { _ = send(name, open_sharing(name, 1_000_000_000, 1, route)) }
+    expect ["a", "b", "c"].flat_map(name => send(name, position("09:00", 0.0)))
+      == ["09:01-06:50 west 333333334", "09:01-06:50 west 333333333", "09:01-06:50 west 333333333"]
   })
 }

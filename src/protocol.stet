@@ -8,6 +8,7 @@ import ./minutes
 import ./network { Network }
 import ./outages { Cause, Outage, includes }
 import ./route
+import ./spare { Ask }
 
 pub type FlightName = Text
   where 1 <= it.size <= 64 and it.bytes.all(byte => byte is '!'..='~'),
@@ -18,23 +19,39 @@ pub type DelayMinutes = Int where 1 <= it <= flight.horizon_minutes
 pub type Request = open(Open) | delay(Delay) | divert(Divert) | position(Waypoint) | end
 pub Request is Json { tag = :member("type") }
 
-pub data Open { token: Text, flight: FlightName, demand: Demand, route: List<Waypoint> }
+pub data Open {
+  token: Text,
+  flight: FlightName,
+  demand: Demand,
+  least: Demand? = none,
+  route: List<Waypoint>,
+} where (least else demand) <= demand, "least can't be more than demand"
+
 pub data Delay { minutes: DelayMinutes }
 pub data Divert { route: List<Waypoint> }
 pub data Waypoint { time: Moment, lat: earth.Latitude, lon: earth.Longitude }
+
+pub fn Open.ask(self) -> Ask { Ask { least: @least else @demand, demand: @demand } }
 
 pub fn Waypoint.on_earth(self) -> route.Waypoint {
   route.Waypoint { time: @time, point: Point.at(@lat, @lon) }
 }
 
-// Each request gets one reply. An update is a better plan, which no request asked for.
+// Each request gets one reply. An update is a changed plan, which no request asked for.
 pub type Reply = plan(Plan) | update(Plan) | ended | error(Refusal)
 pub Reply is Json { tag = :member("type") }
 
 pub data Plan { steps: List<Step>, warnings: List<Warning> }
 
-// A stretch on one beam, or if `handover_to` is given, a handover from that beam to another.
-pub data Step { from: Timestamp, until: Timestamp, beam: Text, handover_to: Text? = none }
+// A stretch on one beam, or if `handover_to` is given, a handover from that beam to another. It
+// only has `units` if the call gave its least.
+pub data Step {
+  from: Timestamp,
+  until: Timestamp,
+  beam: Text,
+  handover_to: Text? = none,
+  units: Int? = none,
+}
 
 // A time in which the passengers will have no service.
 pub data Warning { from: Timestamp, until: Timestamp, causes: List<Cause> }
@@ -77,16 +94,20 @@ pub spec fn Plan.warns_of(self, minute: Int) -> Bool {
 }
 
 // Whether the steps have one for each minute in which a booking holds a beam, and say nothing else.
-pub spec fn shows(steps: [Step], network: Network, booking: Booking) -> Bool {
+pub spec fn shows(steps: [Step], network: Network, booking: Booking, units: [Int]) -> Bool {
   every minute: Int {
-    if is_dated(minute) { shows_at(steps, network, booking.slot_at(minute), minute) }
+    if is_dated(minute) {
+      shows_at(steps, network, booking.slot_at(minute), units.get(minute - booking.start), minute)
+    }
   }
 }
 
-spec fn shows_at(steps: [Step], network: Network, slot: Slot, minute: Int) -> Bool {
+spec fn shows_at(steps: [Step], network: Network, slot: Slot, units: Int?, minute: Int) -> Bool {
   (slot is :idle or any step in steps { is_between(minute, step.from, step.until) })
     and every step in steps {
-      if is_between(minute, step.from, step.until) { step.names(network, slot) }
+      if is_between(minute, step.from, step.until) {
+        step.names(network, slot) and step.units == units
+      }
     }
 }
 
@@ -103,8 +124,9 @@ spec fn is_named(network: Network, beam: Int, name: Str) -> Bool {
   network.beams.get(beam) is some(found) and found.name == name
 }
 
-pub fn plan_of(network: Network, booking: Booking, outages: [Outage]) -> Plan {
-  claim shows(result.steps, network, booking)
+// `units` has an item for each of the booking's slots, or is empty if the call isn't told them.
+pub fn plan_of(network: Network, booking: Booking, units: [Int], outages: [Outage]) -> Plan {
+  claim shows(result.steps, network, booking, units)
   claim every minute: Int {
     if is_dated(minute) { result.warns_of(minute) == includes(outages, minute) }
   }
@@ -118,41 +140,49 @@ pub fn plan_of(network: Network, booking: Booking, outages: [Outage]) -> Plan {
     causes: outage.causes,
   })
 
-  Plan { steps: steps_of(network, booking), warnings }
+  Plan { steps: steps_of(network, booking, units), warnings }
 }
 
-// Returns a step for each run of equal slots that aren't idle.
-fn steps_of(network: Network, booking: Booking) -> List<Step> {
-  claim shows(result, network, booking)
+// Returns a step for each run of equal slots, with equal units, that aren't idle.
+fn steps_of(network: Network, booking: Booking, units: [Int]) -> List<Step> {
+  claim shows(result, network, booking, units)
 
   var steps = List<Step>(), begin: Int = booking.start
   for last in booking.start..booking.end() {
     invariant booking.start <= begin <= last
-    invariant every minute in begin..last { booking.slot_at(minute) == booking.slot_at(last) }
+    invariant every minute in begin..last {
+      booking.slot_at(minute) == booking.slot_at(last)
+        and units.get(minute - booking.start) == units.get(last - booking.start)
+    }
+
     invariant every minute: Int {
       if is_dated(minute) {
         shows_at(
           steps,
           network,
           if minute < begin { booking.slot_at(minute) } else { :idle },
+          units.get(minute - booking.start),
           minute,
         )
       }
     }
 
-    slot = booking.slot_at(last)
-    if booking.slot_at(last + 1) == slot { continue }
-    if step_of(network, slot, begin, last + 1) is some(step) { steps.push(step) }
+    (slot, amount) = (booking.slot_at(last), units.get(last - booking.start))
+    if booking.slot_at(last + 1) == slot and units.get(last + 1 - booking.start) == amount {
+      continue
+    }
+
+    if step_of(network, slot, amount, begin, last + 1) is some(step) { steps.push(step) }
     begin = last + 1
   }
 
   steps
 }
 
-fn step_of(network: Network, slot: Slot, begin: Int, end: Int) -> Step? {
+fn step_of(network: Network, slot: Slot, units: Int?, begin: Int, end: Int) -> Step? {
   claim (result is none) == (slot is :idle)
   claim if result is some(step) {
-    step.names(network, slot) and every minute: Int {
+    step.names(network, slot) and step.units == units and every minute: Int {
       if is_dated(minute) {
         is_between(minute, step.from, step.until) == (begin <= minute < end)
       }
@@ -162,12 +192,13 @@ fn step_of(network: Network, slot: Slot, begin: Int, end: Int) -> Step? {
   (from, until) = (timestamp(begin), timestamp(end))
   match slot {
     :idle => none
-    :on(beam) => Step { from, until, beam: network.beams[beam].name }
+    :on(beam) => Step { from, until, beam: network.beams[beam].name, units }
     :handover(beam, to) => Step {
       from,
       until,
       beam: network.beams[beam].name,
       handover_to: network.beams[to].name,
+      units,
     }
   }
 }

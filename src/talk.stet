@@ -9,7 +9,6 @@ import ./ledger { Bookings }
 import ./network { Network }
 import ./protocol { Refusal, Reply }
 import ./route { BadRoute, Route }
-import ./spare { Ask }
 
 const max_line_size = 256 << 10
 const server_full = Refusal { code: :try_later, message: "the server is full" }
@@ -27,6 +26,9 @@ pub const options: listener.Options = listener.Options {
   files_per_connection: 0,
   memory_per_connection: 128 << 10,  // This includes the flight's share of the ledger.
 }
+
+// A call is only told its units if its `open` gave a least.
+type Call { flight: Flight, has_units: Bool }
 
 pub fn handle_connection(
   edit connection: listener.Connection,
@@ -72,15 +74,15 @@ fn run_call(
   network: Network,
   tokens: config.Tokens,
 ) -> Reply {
-  var flight = open_flight(edit connection, network, tokens)
-  connection.send(Reply.plan(current_plan(network, flight)).line())
+  var call = open_call(edit connection, network, tokens)
+  connection.send(Reply.plan(current_plan(network, call)).line())
 
   connection.idle_timeout = forever  // A call may be silent for hours. Keepalive drops a dead one.
   loop {
-    improve_until_input(edit connection, network, edit flight)
+    improve_until_input(edit connection, network, edit call)
 
     // A mistake in one message doesn't cost a flight in the air its capacity.
-    reply = answer(edit connection, network, edit flight) catch Refusal(refusal) {
+    reply = answer(edit connection, network, edit call) catch Refusal(refusal) {
       Reply.error(refusal)
     }
 
@@ -89,21 +91,17 @@ fn run_call(
   }
 }
 
-fn improve_until_input(
-  edit connection: listener.Connection,
-  network: Network,
-  edit flight: Flight,
-) {
+fn improve_until_input(edit connection: listener.Connection, network: Network, edit call: Call) {
   loop {
     connection.mark_idle()
     if connection.wait_for_input_or(never_woken, retry_interval, () => false) is :input { return }
-    if flight.improve(network, Clock.now()) {
-      connection.send(Reply.update(current_plan(network, flight)).line())
+    if call.flight.improve(network, Clock.now()) {
+      connection.send(Reply.update(current_plan(network, call)).line())
     }
   }
 }
 
-fn answer(edit connection: listener.Connection, network: Network, edit flight: Flight) -> Reply {
+fn answer(edit connection: listener.Connection, network: Network, edit call: Call) -> Reply {
   request = read_request(edit connection) catch listener.EndReason.too_long {
     connection.skip_line()
     fail line_too_long
@@ -117,44 +115,46 @@ fn answer(edit connection: listener.Connection, network: Network, edit flight: F
     :end => return :ended
   }
 
-  or_refuse(() => flight.revise(network, news, Clock.now()))
-  :plan(current_plan(network, flight))
+  or_refuse(() => call.flight.revise(network, news, Clock.now()))
+  :plan(current_plan(network, call))
 }
 
-fn current_plan(network: Network, flight: Flight) -> protocol.Plan {
+fn current_plan(network: Network, call: Call) -> protocol.Plan {
   // Its steps are the ledger's booking, and it warns of exactly the minutes that are lost.
-  claim last Bookings.booking(flight.name) returned some(booking)
-    and protocol.shows(result.steps, network, booking)
+  claim last Bookings.booking(call.flight.name) returned some(booking)
+    and if call.has_units {
+      last Bookings.units(call.flight.name, _) returned some(units)
+        and protocol.shows(result.steps, network, booking, units)
+    } else {
+      protocol.shows(result.steps, network, booking, [])
+    }
     and every minute: Int {
       if protocol.is_dated(minute) {
-        result.warns_of(minute) == flight.loses(network, booking, minute)
+        result.warns_of(minute) == call.flight.loses(network, booking, minute)
       }
     }
 
-  booking = flight.booking()
-  protocol.plan_of(network, booking, flight.outages(network, booking))
+  booking = call.flight.booking()
+  units: List<Int> = if call.has_units { call.flight.units() } else { [] }
+  protocol.plan_of(network, booking, units, call.flight.outages(network, booking))
 }
 
-fn open_flight(
+fn open_call(
   edit connection: listener.Connection,
   network: Network,
   tokens: config.Tokens,
-) -> Flight {
+) -> Call {
   :open(open) = read_request(edit connection)
     else fail Refusal { code: :not_open, message: "a call has to begin with open" }
   check_token(connection.socket, open.token, tokens)
   if not config.has_memory_for_growth() { fail server_full }
 
-  or_refuse(() => {
+  flight = or_refuse(() => {
     route = Route.new(open.route.map(waypoint => waypoint.on_earth()))
-    Flight.open(
-      network,
-      open.flight,
-      Ask { least: open.demand, demand: open.demand },
-      route,
-      Clock.now(),
-    )
+    Flight.open(network, open.flight, open.ask(), route, Clock.now())
   })
+
+  Call { flight, has_units: open.least is not none }
 }
 
 // Turns the failures of `work` into the protocol's refusals.
