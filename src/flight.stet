@@ -217,6 +217,8 @@ fn Flight.is_served_wherever_covered(self, network: Network, booking: Booking) -
   true
 }
 
+pub fn Flight.keep_time(edit self, clock: Moment) { @now = max(@now, clock) }
+
 fn Flight.time_of(self, report: Waypoint) -> Moment {
   claim succeeds
     == (@now - 1h <= report.time <= @now + 1m and report.time >= (@stale_before else report.time))

@@ -43,6 +43,7 @@ fn main() {
       port => Console.line("listening on {address.line_with_port(port)}"),
       connection => talk.handle_connection(edit connection, network, tokens),
       talk.send_goodbye,
+      background: talk.announce_minutes,
     )
     if not has_listened { tasks.quit(1) }
   }

@@ -478,8 +478,8 @@ test "a position leaves the plan alone if it's on time, and moves the rest if it
   })
 }
 
-fn wait_until(time_of_day: Str) {
-  wait((time.parse(today_at(time_of_day)) else panic("not a time")) - Clock.now())
+fn wait_until(time_of_day: Str, seconds: Duration = 0s) {
+  wait((time.parse(today_at(time_of_day)) else panic("not a time")) + seconds - Clock.now())
 }
 
 // Sends a position at its own time.
@@ -854,5 +854,179 @@ test "a beam of a billion units is shared to the last one, for 70 hours" with sc
     for name in ["a", "b", "c"] { _ = send(name, open_sharing(name, 1_000_000_000, 1, route)) }
     expect ["a", "b", "c"].flat_map(name => send(name, position("09:00", 0.0)))
       == ["09:01-06:50 west 333333334", "09:01-06:50 west 333333333", "09:01-06:50 west 333333333"]
+  })
+}
+
+// The ticket's cases begin at 09:00:10.
+fn with_sharing(scenario: fn()) {
+  with_server(() => {
+    wait_until("09:00", 10s)
+    scenario()
+  })
+}
+
+// Returns what a call has been sent, without waiting long for more.
+fn sent_to(connection: Str) -> List<Text> { summarize(write_bytes(connection, "", 100ms).bytes()) }
+
+fn update(steps: [Text]) -> List<Text> { ["update"] + steps }
+
+fn open_three_on_the_crossing() {
+  expect send("a", open_sharing("A", 4, 2)) == usual_plan_with([4, 2, 4, 2, 4])
+  expect send("b", open_sharing("B", 4, 2)) == usual_plan_with([4, 2, 3, 2, 4])
+  expect send("c", open_sharing("C", 4, 2)) == usual_plan_with([3, 2, 2, 2, 3])
+  wait_until("09:00", 59s)
+  expect sent_to("a") == [] and sent_to("b") == []
+
+  wait_until("09:01")
+  expect sent_to("a") == update(usual_plan_with([4, 2, 2, 2, 4]))
+  expect sent_to("b") == update(usual_plan_with([3, 2, 2, 2, 3]))
+  expect sent_to("c") == []
+}
+
+test "as a minute begins, each call whose units have changed is told" with scenarios {
+  with_sharing(open_three_on_the_crossing)
+}
+
+test "a silent call that's sharing still wins back lost minutes" with scenarios {
+  with_sharing(() => {
+    open_three_on_the_crossing()
+    wait_until("09:01", 30s)
+    expect send("d", open_sharing("D", 4, 2)) == [
+      "09:02-09:14 west 2",
+      "09:14-09:22 west 4",
+      "09:58-10:06 east 4",
+      "10:06-10:30 east 2",
+      "lost 09:22-09:58 no_capacity",
+    ]
+
+    wait_until("09:02")
+    expect sent_to("a")[..3] == update(["09:01-09:02 west 4", "09:02-09:14 west 3"])
+    expect sent_to("b") == []
+    expect sent_to("c")[..3] == update(["09:01-09:02 west 3", "09:02-09:14 west 2"])
+
+    wait_until("09:02", 40s)
+    expect send_last("c", end) == ["ended"]
+    wait_until("09:03")
+    expect sent_to("d")[..3] == update(["09:02-09:03 west 2", "09:03-09:14 west 3"])
+
+    // That update doesn't put off its next look for freed capacity.
+    wait_until("09:03", 31s)
+    expect sent_to("d") == update(
+      ["09:02-09:03 west 2", "09:03-09:14 west 3"] + usual_plan_with([3, 2, 2, 2, 3])[1..]
+    )
+  })
+}
+
+test "a flight with no least takes its demand from what's spare, and gets no updates"
+    with scenarios {
+  with_sharing(() => {
+    expect send("a", open_sharing("A", 6, 1)) == usual_plan_with([6, 1, 6, 1, 6])
+    expect send("b", open("B", 4, under_way())) == usual_plan
+    wait_until("09:01")
+    expect sent_to("a") == update(usual_plan_with([6, 1, 2, 1, 6]))
+
+    wait_until("10:40")
+    expect sent_to("a") == [] and sent_to("b") == []
+  })
+}
+
+test "past steps give what a flight had, even once the other flight has ended" with scenarios {
+  is_silent = each(true, false)
+  with_sharing(() => {
+    expect send("p", open_sharing("P", 6, 1, parked_at(7.0))) == ["09:01-10:00 middle 6"]
+    for i in 1..=65 {
+      wait_until("09:00", 7s + 10s * i)
+      if not is_silent { expect send("p", "hello") == ["error bad_message"] }
+      if i == 62 {
+        wait_until("09:10", 30s)
+        expect send("q", open_sharing("Q", 6, 1, parked_at(7.0))) == ["09:11-10:00 middle 3"]
+      }
+    }
+
+    wait_until("09:11")
+    expect sent_to("p") == update(["09:01-09:11 middle 6", "09:11-10:00 middle 3"])
+
+    wait_until("09:20", 30s)
+    close("q")
+    wait_until("09:20", 40s)
+    expect send("p", position("09:20", 7.0).replace("09:20:00", "09:20:40"))
+      == ["09:01-09:11 middle 6", "09:11-09:21 middle 3", "09:21-10:00 middle 6"]
+    wait(5m)
+    expect sent_to("p") == []
+  })
+}
+
+test "the shares follow a delay, and a change that's undone within a minute isn't told"
+    with scenarios {
+  with_sharing(() => {
+    _ = send("p", open_sharing("P", 6, 1, parked_at(7.0)))
+    expect send("q", open_sharing("Q", 6, 4, parked_at(7.0, "09:20", "09:30")))
+      == ["09:20-09:30 middle 4"]
+    wait_until("09:01")
+    expect sent_to("p")
+      == update(["09:01-09:20 middle 6", "09:20-09:30 middle 2", "09:30-10:00 middle 6"])
+
+    wait_until("09:05", 30s)
+    expect send("q", delay(10)) == ["09:30-09:40 middle 4"]
+    wait_until("09:06")
+    expect sent_to("p")
+      == update(["09:01-09:30 middle 6", "09:30-09:40 middle 2", "09:40-10:00 middle 6"])
+
+    wait_until("09:07", 10s)
+    _ = send("r", open_sharing("R", 6, 1, parked_at(7.0)))
+    wait_until("09:07", 20s)
+    expect send_last("r", end) == ["ended"]
+    wait_until("09:08", 5s)
+    expect sent_to("p") == [] and sent_to("q") == []
+  })
+}
+
+test "a flight that's reopened loses its place in a tie" with scenarios {
+  with_sharing(() => {
+    for name in ["x", "y"] { _ = send(name, open_sharing(name, 4, 1, parked_at(0.0))) }
+    expect send("z", open_sharing("z", 4, 1, parked_at(0.0))) == ["09:01-10:00 west 3"]
+    wait_until("09:01")
+    expect sent_to("x") == [] and sent_to("y") == update(["09:01-10:00 west 3"])
+
+    wait_until("09:05", 10s)
+    expect send_last("x", end) == ["ended"]
+    wait_until("09:05", 20s)
+    expect send("x2", open_sharing("x", 4, 1, parked_at(0.0))) == ["09:06-10:00 west 3"]
+    wait_until("09:06")
+    expect sent_to("y") == update(["09:01-09:06 west 3", "09:06-10:00 west 4"])
+    expect sent_to("x2") == [] and sent_to("z") == []
+  })
+}
+
+test "an update's warnings begin with the current minute, though no line was taken" with scenarios {
+  with_sharing(() => {
+    southbound = [stop("09:00", 7.0, 6.0), stop("09:30", 7.0)]
+    expect send("p", open_sharing("P", 6, 1, southbound))
+      == ["09:08-09:30 middle 6", "lost 09:01-09:08 no_coverage"]
+    for _ in 0..8 {
+      wait(30s)
+      expect send("p", "hello") == ["error bad_message"]
+    }
+
+    _ = send("q", open("Q", 2, parked_at(7.0)))
+    wait_until("09:05")
+    expect sent_to("p") == update(["09:08-09:30 middle 4", "lost 09:05-09:08 no_coverage"])
+  })
+}
+
+test "updates keep to the clock when it's set, and setting it back doesn't reopen past units"
+    with scenarios {
+  with_sharing(() => {
+    for name in ["p", "q"] { _ = send(name, open_sharing(name, 6, 1, parked_at(7.0))) }
+    move_clock(30s)
+    wait_until("09:01")
+    expect receive("p") == update(["09:01-10:00 middle 3"])
+
+    wait_until("09:30", 10s)
+    move_clock(-15m)
+    wait(2s)
+    close("q")
+    wait_until("09:16")
+    expect receive("p") == update(["09:01-09:31 middle 3", "09:31-10:00 middle 6"])
   })
 }

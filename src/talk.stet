@@ -6,6 +6,7 @@ import server/config
 import server/listener
 import ./flight { Flight, News, Rejection }
 import ./ledger { Bookings }
+import ./minutes { Minute }
 import ./network { Network }
 import ./protocol { Refusal, Reply }
 import ./route { BadRoute, Route }
@@ -17,7 +18,8 @@ const line_too_long = Refusal { code: :bad_message, message: "the line is too lo
 // A silent call looks for freed capacity this often. Each has its own timer, so that the end of one
 // call doesn't set all the others planning at once.
 const retry_interval = 1m
-const never_woken = tasks.Notify.new()
+
+const minute_began = tasks.Notify.new()
 
 pub const options: listener.Options = listener.Options {
   read_timeout: 60s,
@@ -27,8 +29,27 @@ pub const options: listener.Options = listener.Options {
   memory_per_connection: 128 << 10,  // This includes the flight's share of the ledger.
 }
 
-// A call is only told its units if its `open` gave a least.
-type Call { flight: Flight, has_units: Bool }
+type Call {
+  flight: Flight,
+  has_units: Bool,  // A call is only told its units if its `open` gave a least.
+  sent_units: List<Int> = [],
+  checked_in: Minute,  // The minute in which `sent_units` was last compared with the ledger.
+}
+
+fn Call.is_due_a_check(self) -> Bool {
+  @has_units and minutes.containing(Clock.now()) != @checked_in
+}
+
+// Wakes the calls as each minute begins. It reads the clock every second, in case that's been set.
+pub fn announce_minutes() {
+  var minute = minutes.containing(Clock.now())
+  loop {
+    now = Clock.now()
+    if minutes.containing(now) != minute { minute_began.wake_all() }
+    minute = minutes.containing(now)
+    if tasks.sleep(min(minutes.start_of(minute + 1) - now, 1s)) is not :woke { return }
+  }
+}
 
 pub fn handle_connection(
   edit connection: listener.Connection,
@@ -75,11 +96,11 @@ fn run_call(
   tokens: config.Tokens,
 ) -> Reply {
   var call = open_call(edit connection, network, tokens)
-  connection.send(Reply.plan(current_plan(network, call)).line())
+  connection.send(Reply.plan(current_plan(network, edit call)).line())
 
   connection.idle_timeout = forever  // A call may be silent for hours. Keepalive drops a dead one.
   loop {
-    improve_until_input(edit connection, network, edit call)
+    update_until_input(edit connection, network, edit call)
 
     // A mistake in one message doesn't cost a flight in the air its capacity.
     reply = answer(edit connection, network, edit call) catch Refusal(refusal) {
@@ -91,13 +112,34 @@ fn run_call(
   }
 }
 
-fn improve_until_input(edit connection: listener.Connection, network: Network, edit call: Call) {
+fn update_until_input(edit connection: listener.Connection, network: Network, edit call: Call) {
+  var retry_at = Clock.monotonic() + retry_interval
   loop {
+    check_units(edit connection, network, edit call)
     connection.mark_idle()
-    if connection.wait_for_input_or(never_woken, retry_interval, () => false) is :input { return }
-    if call.flight.improve(network, Clock.now()) {
-      connection.send(Reply.update(current_plan(network, call)).line())
+    timeout = retry_at - Clock.monotonic()
+    match connection.wait_for_input_or(minute_began, timeout, () => call.is_due_a_check()) {
+      :input => return
+      :condition_met => {}
+      :timed_out => {
+        if call.flight.improve(network, Clock.now()) {
+          connection.send(Reply.update(current_plan(network, edit call)).line())
+        }
+
+        retry_at = Clock.monotonic() + retry_interval
+      }
     }
+  }
+}
+
+// Once in each minute, sends an update if the call's units aren't those that it was last sent.
+fn check_units(edit connection: listener.Connection, network: Network, edit call: Call) {
+  if not call.is_due_a_check() { return }
+  now = Clock.now()
+  call.checked_in = minutes.containing(now)
+  call.flight.keep_time(now)
+  if call.flight.units() != call.sent_units {
+    connection.send(Reply.update(current_plan(network, edit call)).line())
   }
 }
 
@@ -116,10 +158,10 @@ fn answer(edit connection: listener.Connection, network: Network, edit call: Cal
   }
 
   or_refuse(() => call.flight.revise(network, news, Clock.now()))
-  :plan(current_plan(network, call))
+  :plan(current_plan(network, edit call))
 }
 
-fn current_plan(network: Network, call: Call) -> protocol.Plan {
+fn current_plan(network: Network, edit call: Call) -> protocol.Plan {
   // Its steps are the ledger's booking, and it warns of exactly the minutes that are lost.
   claim last Bookings.booking(call.flight.name) returned some(booking)
     and if call.has_units {
@@ -135,8 +177,8 @@ fn current_plan(network: Network, call: Call) -> protocol.Plan {
     }
 
   booking = call.flight.booking()
-  units: List<Int> = if call.has_units { call.flight.units() } else { [] }
-  protocol.plan_of(network, booking, units, call.flight.outages(network, booking))
+  if call.has_units { call.sent_units = call.flight.units() }
+  protocol.plan_of(network, booking, call.sent_units, call.flight.outages(network, booking))
 }
 
 fn open_call(
@@ -149,12 +191,13 @@ fn open_call(
   check_token(connection.socket, open.token, tokens)
   if not config.has_memory_for_growth() { fail server_full }
 
+  now = Clock.now()
   flight = or_refuse(() => {
     route = Route.new(open.route.map(waypoint => waypoint.on_earth()))
-    Flight.open(network, open.flight, open.ask(), route, Clock.now())
+    Flight.open(network, open.flight, open.ask(), route, now)
   })
 
-  Call { flight, has_units: open.least is not none }
+  Call { flight, has_units: open.least is not none, checked_in: minutes.containing(now) }
 }
 
 // Turns the failures of `work` into the protocol's refusals.
