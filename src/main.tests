@@ -1030,3 +1030,45 @@ test "updates keep to the clock when it's set, and setting it back doesn't reope
     expect receive("p") == update(["09:01-09:31 middle 3", "09:31-10:00 middle 6"])
   })
 }
+
+// Leaves P partway through a line from 09:00:30, and lowers its units.
+fn lower_units_during(beginning: Str) {
+  _ = send("p", open_sharing("P", 6, 1, parked_at(7.0)))
+  wait_until("09:00", 30s)
+  _ = write_bytes("p", beginning, 1s)
+  _ = send("q", open("Q", 2, parked_at(7.0)))
+  wait_until("09:01")
+  expect sent_to("p") == update(["09:01-10:00 middle 4"])
+}
+
+test "a call that's partway through a line is told of its units, and can finish the line"
+    with scenarios {
+  (padding, reply) =
+    each((0, "ended"), (300_000, "error bad_message"), (900_000, "error bad_message"))
+  with_sharing(() => {
+    lower_units_during(" ".repeat(padding) + end[..5])
+    wait_until("09:01", 25s)
+    expect send("p", end[5..]) == [reply]
+  })
+}
+
+test "an update gives a call no more time to finish its line" with scenarios {
+  (beginning, drip) = (each(1, 300_000), each(0, 1, 300_000))
+  with_sharing(() => {
+    lower_units_during(" ".repeat(beginning))
+    wait_until("09:01", 25s)
+    expect not write_bytes("p", " ".repeat(drip), 1s).is_closed()
+    wait_until("09:01", 35s)
+    expect send("r", open("P", 4, parked_at(7.0))) == ["09:02-10:00 middle"]
+  })
+}
+
+test "a call that has had an update partway through a line is told of a shutdown" with scenarios {
+  beginning = each(1, 300_000)
+  with_sharing(() => {
+    lower_units_during(" ".repeat(beginning))
+    send_sigterm()
+    wait(5s)
+    expect receive("p") == ["error shutting_down"]
+  })
+}

@@ -12,6 +12,7 @@ import ./protocol { Refusal, Reply }
 import ./route { BadRoute, Route }
 
 const max_line_size = 256 << 10
+const max_line_time = 60s
 const server_full = Refusal { code: :try_later, message: "the server is full" }
 const line_too_long = Refusal { code: :bad_message, message: "the line is too long" }
 
@@ -23,7 +24,7 @@ const minute_began = tasks.Notify.new()
 
 pub const options: listener.Options = listener.Options {
   read_timeout: 60s,
-  request_read_timeout: 60s,
+  request_read_timeout: max_line_time,
   shutdown_timeout: 4s,
   files_per_connection: 0,
   memory_per_connection: 128 << 10,  // This includes the flight's share of the ledger.
@@ -143,13 +144,44 @@ fn check_units(edit connection: listener.Connection, network: Network, edit call
   }
 }
 
-fn answer(edit connection: listener.Connection, network: Network, edit call: Call) -> Reply {
-  request = read_request(edit connection) catch listener.EndReason.too_long {
-    connection.skip_line()
-    fail line_too_long
-  }
+// Reads the line that has begun to arrive. The call is told of its units meanwhile.
+fn read_line(edit connection: listener.Connection, network: Network, edit call: Call) -> List<u8> {
+  deadline = Clock.monotonic() + max_line_time
+  loop {
+    line = connection.read_line_or(
+      max_line_size,
+      minute_began,
+      () => call.is_due_a_check(),
+    ) catch listener.EndReason.too_long {
+      skip_line(edit connection, network, edit call, deadline)
+      fail line_too_long
+    }
 
-  news: News = match request {
+    if line is some(whole) { return whole }
+    check_units(edit connection, network, edit call)
+  }
+}
+
+// The listener's own `skip_line` would hold up an update, and its time limit would start again
+// after one.
+fn skip_line(
+  edit connection: listener.Connection,
+  network: Network,
+  edit call: Call,
+  deadline: MonotonicTime,
+) {
+  loop {
+    if connection.buffered().find('\n') is some(end) { return connection.skip(end + 1) }
+    connection.skip(connection.buffered_size())
+    check_units(edit connection, network, edit call)
+    timeout = deadline - Clock.monotonic()
+    if timeout <= 0s { fail listener.EndReason.idle }
+    _ = connection.wait_for_input_or(minute_began, timeout, () => call.is_due_a_check())
+  }
+}
+
+fn answer(edit connection: listener.Connection, network: Network, edit call: Call) -> Reply {
+  news: News = match protocol.parse(read_line(edit connection, network, edit call)) {
     :open(_) => fail Refusal { code: :already_open, message: "a call has one flight" }
     :delay(delay) => :delay(1m * delay.minutes)
     :divert(divert) => :diversion(divert.route.map(waypoint => waypoint.on_earth()))
@@ -186,7 +218,8 @@ fn open_call(
   network: Network,
   tokens: config.Tokens,
 ) -> Call {
-  :open(open) = read_request(edit connection)
+  connection.mark_idle()
+  :open(open) = protocol.parse(connection.read_line(max_line_size))
     else fail Refusal { code: :not_open, message: "a call has to begin with open" }
   check_token(connection.socket, open.token, tokens)
   if not config.has_memory_for_growth() { fail server_full }
@@ -221,11 +254,6 @@ fn or_refuse<T>(work: fn() -> T fails BadRoute | Rejection) -> T {
       }
     }
   }
-}
-
-fn read_request(edit connection: listener.Connection) -> protocol.Request {
-  connection.mark_idle()
-  protocol.parse(connection.read_line(max_line_size))
 }
 
 fn check_token(socket: net.Conn, token: Str, tokens: config.Tokens) {
