@@ -1,6 +1,7 @@
 // Runs the built server on real sockets with the most beams that it allows. Hundreds of flights
 // open at once and compete for the same beams, and then the longest route is planned. Then a
-// caller stops reading, and resets its call. Last, calls fill a server that has little memory.
+// caller stops reading, and resets its call. Then calls fill a server that has little memory. Last,
+// long flights share a beam of a billion units.
 import error
 import exec
 import io
@@ -14,10 +15,11 @@ const token = "0123456789abcdef0123"
 const beam_count = 10_000
 const capacity = 10
 const demand = 3
+const billion = 1_000_000_000
 
 data Beam is Json { name: Text, lat: F64, lon: F64, radius_km: F64, capacity: Int }
 data Stop is Json { time: Timestamp, lat: F64, lon: F64 }
-data Step { from: Moment, until: Moment, beam: Text, handover_to: Text? = none }
+data Step { from: Moment, until: Moment, beam: Text, handover_to: Text? = none, units: Int? = none }
 data Warning { causes: List<Text> }
 data Plan is Json { steps: List<Step>, warnings: List<Warning> }
 
@@ -44,14 +46,21 @@ fn route_of(count: Int, lat: F64) -> List<Stop> {
   })
 }
 
-fn open_call(port: net.Port, flight: Str, route: [Stop], units: Int = demand) -> net.Conn {
+fn open_call(
+  port: net.Port,
+  flight: Str,
+  route: [Stop],
+  units: Int = demand,
+  least: Int? = none,
+) -> net.Conn {
   call = net.connect("127.0.0.1", port)
-  open = json.object()
+  var open = json.object()
     .put("type", "open")
     .put("token", token)
     .put("flight", flight)
     .put("demand", units)
     .put("route", route)
+  if least is some(given) { open = open.put("least", given) }
   call.add("{open.finish()}\n")
   call
 }
@@ -156,6 +165,19 @@ fn check_full(port: net.Port) {
   }
 }
 
+fn check_largest_share(port: net.Port) {
+  start = route_of(1, 0.0)[0]
+  route = [start, Stop { ..start, time: Timestamp.of(start.time.moment() + 70h) }]
+  var calls = List<net.Conn>()
+  for i, units in [billion, 500_000_000, 333_333_333] {
+    began = Clock.monotonic()
+    calls.push(open_call(port, "F{i}", route, billion, least: 1))
+    plan = json.decode<Plan>(read_line(calls[i]))
+    if Clock.monotonic() - began > 1s { panic("an open took over a second") }
+    if plan.steps.map(step => step.units) != [units] { panic("a flight didn't get its share") }
+  }
+}
+
 fn with_server(memory_limit: Str?, checks: fn(net.Port) fails error.Error | json.Error) {
   program = Env.get("PROGRAM") else panic("PROGRAM isn't set")
   port = settings.port("PORT") else panic("PORT isn't set")
@@ -181,4 +203,8 @@ fn main() {
   })
 
   with_server("32M", port => check_full(port))
+
+  beam = Beam { name: "wide", lat: 0.0, lon: -180.0, radius_km: 500.0, capacity: billion }
+  io.save("beams.json", json.object().put("beams", [beam]).finish())
+  with_server(none, port => check_largest_share(port))
 }
