@@ -46,6 +46,12 @@ pub fn Booking.units(self, beam: BeamId, minute: Int) -> Int {
   if @slot_at(minute).holds(beam) { @least } else { 0 }
 }
 
+// Whether a change from this booking to `other` changes how a beam is used in a minute.
+pub spec fn Booking.differs_on(self, other: Booking, beam: BeamId, minute: Int) -> Bool {
+  @slot_at(minute) != other.slot_at(minute)
+    and (@slot_at(minute).holds(beam) or other.slot_at(minute).holds(beam))
+}
+
 // A minute is settled if it has begun, or if it's part of the handover that's under way.
 pub spec fn Booking.is_settled(self, minute: Int, now: Minute) -> Bool {
   minute <= now

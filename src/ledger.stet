@@ -5,7 +5,7 @@
 import ./booking { Booking, Slot }
 import ./minutes { Minute }
 import ./network { BeamId, Capacity }
-import ./shares { Shares }
+import ./shares { Shares, nothing_on_an_unused_beam }
 import ./spare { Ask }
 
 pub shared port Bookings = Ledger { open, booking, has_room, revise, units, close }
@@ -20,6 +20,7 @@ pub type Ledger {
   // end at once, as in a shutdown, so that's put off until some flight's units are needed.
   freed: Set<(BeamId, Int)> = Set(),
   freed_in: Minute = 0,
+  latest: ProofOnly<Int> = proof_only(0),  // The latest minute that any call has said has begun.
 }
   // No beam is overbooked in any minute.
   claim every beam: BeamId, minute: Int {
@@ -31,10 +32,44 @@ pub type Ledger {
     @loads.of(beam, minute) == booked(@bookings, beam, minute)
   }
 
+  // Nor do the leasts and the extra units together come to more than a beam's capacity.
+  claim every beam: BeamId, minute: Int {
+    @loads.of(beam, minute) + @shares.extra_on(beam, minute) <= capacity_of(@capacities, beam)
+  }
+
+  // In minutes to come, nothing is left over while a flight wants it, unless it has just been
+  // freed.
+  claim every beam: BeamId, minute: Int {
+    if minute > @latest and not @freed.has((beam, minute)) {
+      @shares.extra_on(beam, minute) == min(
+        capacity_of(@capacities, beam) - @loads.of(beam, minute),
+        @shares.wanted_on(beam, minute),
+      )
+    }
+  }
+
+  claim follows(@shares, @bookings)
+  claim every minute: Int {
+    if @shares.has_begun(minute) { minute <= @latest }
+  }
+  claim every beam: BeamId, minute: Int {
+    if @freed.has((beam, minute)) { minute > @freed_in }
+  }
   claim every method { @capacities == old @capacities }
 
 spec fn booked(bookings: Map<Text, Booking>, beam: BeamId, minute: Int) -> Int {
   bookings.values().sum(booking => booking.units(beam, minute))
+}
+
+// Whether each flight that shares is open, and shares by its own booking.
+spec fn follows(shares: Shares, bookings: Map<Text, Booking>) -> Bool {
+  every flight: Text {
+    shares.booking_of(flight) is none or identical(shares.booking_of(flight), bookings.get(flight))
+  }
+}
+
+spec fn has_minute(places: Set<(BeamId, Int)>, minute: Int) -> Bool {
+  any beam: BeamId { places.has((beam, minute)) }
 }
 
 fn capacity_of(capacities: [Capacity], beam: BeamId) -> Capacity { capacities.get(beam) else 0 }
@@ -52,7 +87,16 @@ pub fn Ledger.open(edit self, flight: Str, ask: Ask, start: Minute) -> Bool {
     (result and other == flight) or @bookings.get(other) == (old @bookings).get(other)
   }
 
+  // It asks for the demand that was given, and no other flight's demand or units change.
+  claim if result { (@shares.demand_of(flight) else ask.least) == ask.demand }
+  claim every other: Text, minute: Int {
+    (result and other == flight)
+      or (@shares.demand_of(other) == (old @shares).demand_of(other)
+        and @shares.extra_of(other, minute) == (old @shares).extra_of(other, minute))
+  }
+
   if @bookings.has(flight) { return false }
+  @latest = proof_only(max(@latest, start - 1))
   @bookings[flight] = Booking { least: ask.least, start }
   @shares.open(flight, ask, start)
   true
@@ -104,6 +148,13 @@ pub fn Ledger.revise(edit self, flight: Str, now: Minute, rest: [Slot]) -> Bool 
     other == flight or @bookings.get(other) == (old @bookings).get(other)
   }
 
+  // No flight's demand changes, and nor do its units in a minute that has begun.
+  claim every any_flight: Text, minute: Int {
+    @shares.demand_of(any_flight) == (old @shares).demand_of(any_flight)
+      and (minute > now
+        or @shares.extra_of(any_flight, minute) == (old @shares).extra_of(any_flight, minute))
+  }
+
   was = @bookings.get(flight) else return false
   revised = was.revised(now, rest)
   if not @fits(flight, revised) { return false }
@@ -114,15 +165,34 @@ pub fn Ledger.revise(edit self, flight: Str, now: Minute, rest: [Slot]) -> Bool 
   @loads.add(revised, revised.least)
   @shares.rebook(flight, revised)
   @bookings[flight] = revised
-  share_out(edit @shares, changed, @capacities, @loads)
+  share_out(edit @shares, changed, @capacities, @loads, proof_only(@bookings))
   true
 }
 
 // Returns the units that a flight has in each slot of its booking, or none if it isn't open.
 pub fn Ledger.units(edit self, flight: Str, now: Minute) -> List<Int>? {
   claim never panics
+  claim identical(@bookings, old @bookings) and @freed.is_empty()
+  claim (result is none) == (@bookings.get(flight) is none)
+
+  // They're the flight's share, and lie between its least and its demand.
+  claim if result is some(units) and @bookings.get(flight) is some(own) {
+    units.size == own.slots.size and every i, amount in units {
+      amount == own.least + @shares.extra_of(flight, own.start + i)
+        and own.least <= amount <= (@shares.demand_of(flight) else own.least)
+        and (own.slots[i] is :on(_) or amount == own.least)
+    }
+  }
+
+  // Asking changes no flight's units, except to share out what had been freed.
+  claim every any_flight: Text, minute: Int {
+    @shares.demand_of(any_flight) == (old @shares).demand_of(any_flight)
+      and (has_minute(old @freed, minute)
+        or @shares.extra_of(any_flight, minute) == (old @shares).extra_of(any_flight, minute))
+  }
 
   @share_freed()
+  @latest = proof_only(max(@latest, now))
   @shares.keep_time(flight, now)
   @shares.units(flight, try @bookings.get(flight))
 }
@@ -136,7 +206,21 @@ pub fn Ledger.close(edit self, flight: Str, now: Minute) {
     other == flight or @bookings.get(other) == (old @bookings).get(other)
   }
 
+  // The others' units stay as they were, except to share out what had been freed earlier. What's
+  // freed now is only in minutes that haven't begun.
+  claim every other: Text, minute: Int {
+    other == flight
+      or (@shares.demand_of(other) == (old @shares).demand_of(other)
+        and (has_minute(old @freed, minute)
+          or @shares.extra_of(other, minute) == (old @shares).extra_of(other, minute)))
+  }
+
+  claim every minute: Int {
+    if has_minute(@freed, minute) { minute > now }
+  }
+
   if now != @freed_in { @share_freed() }
+  @latest = proof_only(max(@latest, now))
   @freed_in = now
   was = @bookings.swap_remove(flight) else return
   @loads.add(was, -was.least)
@@ -147,20 +231,47 @@ pub fn Ledger.close(edit self, flight: Str, now: Minute) {
 }
 
 fn Ledger.share_freed(edit self) {
-  share_out(edit @shares, @freed, @capacities, @loads)
+  claim never panics
+  claim @freed.is_empty()
+    and identical(@bookings, old @bookings)
+    and @shares.has_flights_of(old @shares)
+  claim every flight: Text, minute: Int {
+    has_minute(old @freed, minute)
+      or @shares.extra_of(flight, minute) == (old @shares).extra_of(flight, minute)
+  }
+
+  share_out(edit @shares, @freed, @capacities, @loads, proof_only(@bookings))
   @freed = Set()
 }
 
 // Adds each beam and minute after `now` that two bookings of a flight use differently.
 fn add_changes(edit changed: Set<(BeamId, Int)>, was: Booking, revised: Booking, now: Minute) {
-  for minute in max(now + 1, min(was.start, revised.start))..max(was.end(), revised.end()) {
-    if was.slot_at(minute) == revised.slot_at(minute) { continue }
-    add_held(edit changed, was.slot_at(minute), minute)
-    add_held(edit changed, revised.slot_at(minute), minute)
+  claim never panics
+  claim every beam: BeamId, minute: Int {
+    changed.has((beam, minute))
+      == ((old changed).has((beam, minute))
+        or (minute > now and was.differs_on(revised, beam, minute)))
+  }
+
+  for next in max(now + 1, min(was.start, revised.start))..max(was.end(), revised.end()) {
+    invariant every beam: BeamId, minute: Int {
+      changed.has((beam, minute))
+        == ((old changed).has((beam, minute))
+          or (now < minute < next and was.differs_on(revised, beam, minute)))
+    }
+
+    if was.slot_at(next) == revised.slot_at(next) { continue }
+    add_held(edit changed, was.slot_at(next), next)
+    add_held(edit changed, revised.slot_at(next), next)
   }
 }
 
 fn add_held(edit changed: Set<(BeamId, Int)>, slot: Slot, minute: Int) {
+  claim every beam: BeamId, when: Int {
+    changed.has((beam, when))
+      == ((old changed).has((beam, when)) or (when == minute and slot.holds(beam)))
+  }
+
   match slot {
     :idle => {}
     :on(beam) => changed.add((beam, minute))
@@ -173,9 +284,47 @@ fn share_out(
   changed: Set<(BeamId, Int)>,
   capacities: [Capacity],
   loads: Loads,
+  bookings: ProofOnly<Map<Text, Booking>>,
 ) {
+  proved require follows(shares, bookings)
+  proved require every beam: BeamId, minute: Int {
+    loads.of(beam, minute) == booked(bookings, beam, minute) <= capacity_of(capacities, beam)
+  }
+
+  claim never panics
+  claim shares.has_flights_of(old shares)
+  claim every minute: Int { shares.has_begun(minute) == (old shares).has_begun(minute) }
+  claim every flight: Text, minute: Int {
+    has_minute(changed, minute)
+      or shares.extra_of(flight, minute) == (old shares).extra_of(flight, minute)
+  }
+
+  claim every beam: BeamId, minute: Int {
+    if changed.has((beam, minute)) {
+      shares.fills(beam, minute, capacity_of(capacities, beam) - loads.of(beam, minute))
+    } else {
+      shares.agrees_on(old shares, beam, minute)
+    }
+  }
+
   for (beam, minute) in changed {
+    invariant shares.has_flights_of(old shares)
+    invariant every when: Int { shares.has_begun(when) == (old shares).has_begun(when) }
+    invariant every flight: Text, when: Int {
+      has_minute(changed, when)
+        or shares.extra_of(flight, when) == (old shares).extra_of(flight, when)
+    }
+
+    invariant every other: BeamId, when: Int {
+      if changed.has((other, when)) and not _rest.has((other, when)) {
+        shares.fills(other, when, capacity_of(capacities, other) - loads.of(other, when))
+      } else {
+        shares.agrees_on(old shares, other, when)
+      }
+    }
+
     load = loads.of(beam, minute)
+    proof if load == 0 { nothing_on_an_unused_beam(shares, beam, minute) }
     if load > 0 {
       shares.share(beam, minute, capacity_of(capacities, beam) - load)
     }

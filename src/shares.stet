@@ -1,5 +1,7 @@
 // The units that flights have beyond their leasts. This is part of the ledger, and no part of
 // planning, which sees only the leasts.
+part shares_terms, proofs/shares
+
 import ./booking { Booking, Demand }
 import ./minutes { Minute }
 import ./network { BeamId, Capacity }
@@ -12,6 +14,8 @@ type Sharer {
   now: Int,                     // The latest minute that its call has seen begin.
   extras: List<Capacity> = [],  // What it has beyond its least, in each of the booking's slots.
 }
+  claim @booking.least <= @demand and @extras.size == @booking.slots.size
+  claim every extra in @extras { @booking.least + extra <= @demand }
 
 // A flight in a handover isn't on either beam, so it takes no part.
 fn Sharer.is_on(self, beam: BeamId, minute: Int) -> Bool { @booking.slot_at(minute) == :on(beam) }
@@ -22,6 +26,14 @@ fn Sharer.extra_in(self, minute: Int) -> Capacity {
 
 // The flight keeps its extra units only in the minutes whose slots stay as they were.
 fn Sharer.rebooked(self, booking: Booking) -> Sharer {
+  proved require booking.least == @booking.least
+  claim never panics
+  claim identical(result.booking, booking) and result.demand == @demand and result.now == @now
+  claim every minute: Int {
+    result.extra_in(minute)
+      == if booking.slot_at(minute) == @booking.slot_at(minute) { @extra_in(minute) } else { 0 }
+  }
+
   extras: List<Capacity> = List.filled_by(booking.slots.size, i => {
     minute = booking.start + i
     if booking.slots[i] == @booking.slot_at(minute) { @extra_in(minute) } else { 0 }
@@ -35,49 +47,243 @@ pub type Shares { sharers: Map<Text, Sharer> }
 
 pub fn Shares.new() -> Shares { Shares { sharers: Map() } }
 
-pub fn Shares.is_empty(self) -> Bool { @sharers.is_empty() }
+pub fn Shares.is_empty(self) -> Bool {
+  claim if result {
+    every beam: BeamId, minute: Int { @extra_on(beam, minute) == 0 == @wanted_on(beam, minute) }
+  }
+
+  @sharers.is_empty()
+}
 
 pub fn Shares.open(edit self, flight: Str, ask: Ask, start: Minute) {
+  proved require @booking_of(flight) is none
+  claim never panics
+  claim (@demand_of(flight) else ask.least) == ask.demand
+  claim @booking_of(flight) is none
+    or identical(@booking_of(flight), Booking { least: ask.least, start })
+  claim every other: Text {
+    other == flight or identical(@sharers.get(other), (old @sharers).get(other))
+  }
+
+  claim every minute: Int {
+    if minute >= start { @has_begun(minute) == (old self).has_begun(minute) }
+  }
+
+  claim every beam: BeamId, minute: Int { @agrees_on(old self, beam, minute) }
+
   if ask.least == ask.demand { return }
   booking = Booking { least: ask.least, start }
   @sharers[flight] = Sharer { booking, demand: ask.demand, now: start - 1 }
 }
 
 pub fn Shares.rebook(edit self, flight: Str, booking: Booking) {
-  if @sharers.get(flight) is some(was) { @sharers[flight] = was.rebooked(booking) }
+  proved require if @booking_of(flight) is some(was) { was.least == booking.least }
+  claim never panics
+  claim every other: Text {
+    @demand_of(other) == (old self).demand_of(other)
+      and if other == flight and @demand_of(flight) is not none {
+        identical(@booking_of(other), booking)
+      } else {
+        identical(@booking_of(other), (old self).booking_of(other))
+      }
+  }
+
+  claim every minute: Int { @has_begun(minute) == (old self).has_begun(minute) }
+  claim every other: Text, minute: Int {
+    @extra_of(other, minute) == (old self).extra_of(other, minute)
+      or (other == flight
+        and (old self).booking_of(flight) is some(was)
+        and was.slot_at(minute) != booking.slot_at(minute))
+  }
+
+  claim every beam: BeamId, minute: Int {
+    @agrees_on(old self, beam, minute)
+      or ((old self).booking_of(flight) is some(was) and was.differs_on(booking, beam, minute))
+  }
+
+  if not @sharers.has(flight) { return }
+  spec before = @sharers[flight]
+  @sharers[flight] = @sharers[flight].rebooked(booking)
+  spec after = @sharers[flight]
+  prove every beam: BeamId, minute: Int {
+    @agrees_on(old self, beam, minute) or before.booking.differs_on(booking, beam, minute)
+  } by {
+    if not before.booking.differs_on(booking, beam, minute) {
+      prove after.extra_on(beam, minute) == before.extra_on(beam, minute)
+      prove after.wanted_on(beam, minute) == before.wanted_on(beam, minute)
+      sums_agree(
+        @sharers.values(),
+        (old @sharers).values(),
+        sharer => sharer.extra_on(beam, minute),
+      )
+      sums_agree(
+        @sharers.values(),
+        (old @sharers).values(),
+        sharer => sharer.wanted_on(beam, minute),
+      )
+    }
+  }
 }
 
 pub fn Shares.keep_time(edit self, flight: Str, now: Minute) {
+  claim never panics
+  claim @has_flights_of(old self)
+  claim every other: Text, minute: Int {
+    @extra_of(other, minute) == (old self).extra_of(other, minute)
+  }
+
+  claim every beam: BeamId, minute: Int { @agrees_on(old self, beam, minute) }
+  claim every minute: Int {
+    if minute > now { @has_begun(minute) == (old self).has_begun(minute) }
+  }
+
   if edit @sharers.get(flight) is some(sharer) { sharer.now = max(sharer.now, now) }
 }
 
 pub fn Shares.close(edit self, flight: Str) {
-  if @sharers.has(flight) { @sharers.retain((name, _) => name != flight) }
+  claim never panics
+  claim @booking_of(flight) is none
+  claim every other: Text {
+    other == flight or identical(@sharers.get(other), (old @sharers).get(other))
+  }
+
+  claim every minute: Int {
+    if @has_begun(minute) { (old self).has_begun(minute) }
+  }
+
+  claim every beam: BeamId, minute: Int {
+    @extra_on(beam, minute) <= (old self).extra_on(beam, minute)
+  }
+
+  claim every beam: BeamId, minute: Int {
+    @agrees_on(old self, beam, minute)
+      or ((old self).booking_of(flight) is some(was) and was.slot_at(minute).holds(beam))
+  }
+
+  if not @sharers.has(flight) { return }
+  spec was = @sharers[flight]
+  @sharers.retain((name, _) => name != flight)
+  prove every beam: BeamId, minute: Int {
+    @extra_on(beam, minute) == (old self).extra_on(beam, minute) - was.extra_on(beam, minute)
+      and @wanted_on(beam, minute)
+        == (old self).wanted_on(beam, minute) - was.wanted_on(beam, minute)
+  } by {
+    sum_of_the_rest(old @sharers, @sharers, flight, sharer => sharer.extra_on(beam, minute))
+    sum_of_the_rest(old @sharers, @sharers, flight, sharer => sharer.wanted_on(beam, minute))
+  }
 }
 
 // Returns the units that a flight has in each slot of its booking.
 pub fn Shares.units(self, flight: Str, booking: Booking) -> List<Int> {
+  claim never panics
+  claim result.size == booking.slots.size
+  claim every i, units in result {
+    units == booking.least + @extra_of(flight, booking.start + i)
+  }
+
   sharer = @sharers.get(flight) else return List.filled(booking.slots.size, booking.least)
   List.filled_by(booking.slots.size, i => booking.least + sharer.extra_in(booking.start + i))
 }
 
 // Shares `room`, which is what the leasts leave of a beam in one minute, among the flights on it.
 pub fn Shares.share(edit self, beam: BeamId, minute: Int, room: Capacity) {
-  var positions = List<Size>(), asks = List<Ask>(), has_begun = false, left: Int = room
-  for position in 0..@sharers.size {
-    sharer = @sharers.value_at(position)
-    if not sharer.is_on(beam, minute) { continue }
-    positions.push(position)
-    asks.push(Ask { least: sharer.booking.least, demand: sharer.demand })
-    if minute <= sharer.now { has_begun = true }
-    if left >= 0 { left -= sharer.extra_in(minute) }
+  claim never panics
+  claim @fills(beam, minute, room)
+  claim @has_flights_of(old self)
+  claim every when: Int { @has_begun(when) == (old self).has_begun(when) }
+  claim every flight: Text, when: Int {
+    when == minute or @extra_of(flight, when) == (old self).extra_of(flight, when)
   }
+
+  claim every other: BeamId, when: Int {
+    (other == beam and when == minute) or @agrees_on(old self, other, when)
+  }
+
+  found = @find_on(beam, minute)
 
   // Once the clock has been set back, one call may change a minute that has begun for another.
-  if has_begun and left >= 0 { return }
+  if found.has_begun and found.extra <= room { return }
 
-  for i, extra in spare.divide(asks, room) {
-    edit sharer = @sharers.value_at(positions[i])
-    sharer.extras[minute - sharer.booking.start] = extra
+  extras = spare.divide(found.asks, room)
+  for i, extra in extras {
+    invariant @differs_only_on(old self, beam, minute)
+    invariant every later in found.positions[i..] {
+      identical(@sharers.values()[later], (old @sharers).values()[later])
+    }
+
+    invariant @extra_on(beam, minute)
+      == extras[..i].sum() + (old self).extra_at(found.positions[i..], minute)
+
+    @set_extra(found.positions[i], proof_only(beam), minute, extra)
   }
+
+  prove every other: BeamId, when: Int {
+    if other != beam or when != minute { @agrees_on(old self, other, when) }
+  } by {
+    sums_agree(@sharers.values(), (old @sharers).values(), sharer => sharer.extra_on(other, when))
+    sums_agree(@sharers.values(), (old @sharers).values(), sharer => sharer.wanted_on(other, when))
+  }
+}
+
+// The sharers that are on a beam in some minute, and the extra units that they have between them.
+data Found {
+  positions: List<Size> = [],
+  asks: List<Ask> = [],
+  extra: i128 = 0,
+  has_begun: Bool = false,
+}
+
+fn Shares.find_on(self, beam: BeamId, minute: Int) -> Found {
+  claim never panics
+  claim @lists(result.positions, result.asks, beam, minute)
+  claim result.asks.sum(ask => ask.demand - ask.least) == @wanted_on(beam, minute)
+  claim result.extra == @extra_on(beam, minute) == @extra_at(result.positions, minute)
+  claim if result.has_begun { @has_begun(minute) }
+
+  var found = Found {}
+  for position in 0..@sharers.size {
+    invariant @lists(found.positions, found.asks, beam, minute)
+    invariant every earlier in found.positions { earlier < position }
+    invariant found.asks.sum(ask => ask.demand - ask.least)
+      == @sharers.values()[..position].sum(sharer => sharer.wanted_on(beam, minute))
+    invariant found.extra
+      == @sharers.values()[..position].sum(sharer => sharer.extra_on(beam, minute))
+    invariant found.extra == @extra_at(found.positions, minute)
+    invariant 0 <= found.extra <= position * network.max_units
+    invariant if found.has_begun { @has_begun(minute) }
+
+    sharer = @sharers.value_at(position)
+    if not sharer.is_on(beam, minute) { continue }
+    found.positions.push(position)
+    found.asks.push(Ask { least: sharer.booking.least, demand: sharer.demand })
+    found.extra += sharer.extra_in(minute)
+    if minute <= sharer.now { found.has_begun = true }
+  }
+
+  found
+}
+
+fn Shares.set_extra(
+  edit self,
+  position: Size,
+  beam: ProofOnly<BeamId>,
+  minute: Int,
+  extra: Capacity,
+) {
+  proved require @sharers.values().get(position) is some(was)
+    and was.is_on(beam, minute)
+    and was.booking.least + extra <= was.demand
+  claim never panics
+  claim @differs_only_on(old self, beam, minute)
+  claim every i, sharer in @sharers.values() {
+    i == position or identical(sharer, (old @sharers).values()[i])
+  }
+
+  claim @extra_on(beam, minute)
+    == (old self).extra_on(beam, minute)
+      - (old @sharers).values()[position].extra_in(minute)
+      + extra
+
+  edit sharer = @sharers.value_at(position)
+  sharer.extras[minute - sharer.booking.start] = extra
 }

@@ -36,6 +36,7 @@ type Call {
   sent_units: List<Int> = [],
   checked_in: Minute,  // The minute in which `sent_units` was last compared with the ledger.
 }
+  claim @has_units or @sent_units.is_empty()
 
 fn Call.is_due_a_check(self) -> Bool {
   @has_units and minutes.containing(Clock.now()) != @checked_in
@@ -77,6 +78,7 @@ pub fn handle_connection(
 
   // Whenever the booking has changed, the new plan is sent before the call waits for more.
   claim before listener.Connection.wait_for_input_or(_, _, _, _) { has_sent_each_plan() }
+  claim before listener.Connection.read_line_or(_, _, _, _) { has_sent_each_plan() }
 
   last = run_call(edit connection, network, tokens) catch Refusal(refusal) { Reply.error(refusal) }
   connection.send(last.line())
@@ -84,10 +86,13 @@ pub fn handle_connection(
 
 spec fn has_sent_each_plan() -> Bool {
   (after Bookings.revise(_, _, _) returned _ { current_plan returned _ })
-    and (after current_plan(_, _) returned plan {
-      any Reply.line(reply) returned _ { reply == :plan(plan) or reply == :update(plan) }
-    })
-    and after Reply.line(_) returned _ { listener.Connection.send returned _ }
+    and has_sent_what_it_made()
+}
+
+spec fn has_sent_what_it_made() -> Bool {
+  (after current_plan(_, _) returned plan {
+    any Reply.line(reply) returned _ { reply == :plan(plan) or reply == :update(plan) }
+  }) and after Reply.line(_) returned _ { listener.Connection.send returned _ }
 }
 
 // Returns the call's last reply, which is sent once the flight has left the ledger.
@@ -101,6 +106,8 @@ fn run_call(
 
   connection.idle_timeout = forever  // A call may be silent for hours. Keepalive drops a dead one.
   loop {
+    invariant has_sent_each_plan()
+
     update_until_input(edit connection, network, edit call)
 
     // A mistake in one message doesn't cost a flight in the air its capacity.
@@ -116,6 +123,8 @@ fn run_call(
 fn update_until_input(edit connection: listener.Connection, network: Network, edit call: Call) {
   var retry_at = Clock.monotonic() + retry_interval
   loop {
+    invariant has_sent_each_plan()
+
     check_units(edit connection, network, edit call)
     connection.mark_idle()
     timeout = retry_at - Clock.monotonic()
@@ -135,6 +144,17 @@ fn update_until_input(edit connection: listener.Connection, network: Network, ed
 
 // Once in each minute, sends an update if the call's units aren't those that it was last sent.
 fn check_units(edit connection: listener.Connection, network: Network, edit call: Call) {
+  spec was_sent = (old call).sent_units
+  claim if succeeds {
+    (current_plan called) == any Bookings.units(_, _) returned some(units) { units != was_sent }
+  }
+
+  claim if succeeds {
+    after Call.is_due_a_check(_) returned true { Bookings.units(call.flight.name, _) called }
+  }
+
+  claim current_plan called or call.sent_units == was_sent
+
   if not call.is_due_a_check() { return }
   now = Clock.now()
   call.checked_in = minutes.containing(now)
@@ -148,6 +168,8 @@ fn check_units(edit connection: listener.Connection, network: Network, edit call
 fn read_line(edit connection: listener.Connection, network: Network, edit call: Call) -> List<u8> {
   deadline = Clock.monotonic() + max_line_time
   loop {
+    invariant has_sent_what_it_made()
+
     line = connection.read_line_or(
       max_line_size,
       minute_began,
@@ -171,6 +193,8 @@ fn skip_line(
   deadline: MonotonicTime,
 ) {
   loop {
+    invariant has_sent_what_it_made()
+
     if connection.buffered().find('\n') is some(end) { return connection.skip(end + 1) }
     connection.skip(connection.buffered_size())
     check_units(edit connection, network, edit call)
@@ -196,17 +220,18 @@ fn answer(edit connection: listener.Connection, network: Network, edit call: Cal
 fn current_plan(network: Network, edit call: Call) -> protocol.Plan {
   // Its steps are the ledger's booking, and it warns of exactly the minutes that are lost.
   claim last Bookings.booking(call.flight.name) returned some(booking)
-    and if call.has_units {
-      last Bookings.units(call.flight.name, _) returned some(units)
-        and protocol.shows(result.steps, network, booking, units)
-    } else {
-      protocol.shows(result.steps, network, booking, [])
-    }
+    and protocol.shows(result.steps, network, booking, call.sent_units)
     and every minute: Int {
       if protocol.is_dated(minute) {
         result.warns_of(minute) == call.flight.loses(network, booking, minute)
       }
     }
+
+  // It has the ledger's units if the call gave a least, and otherwise none.
+  claim call.has_units == old call.has_units
+  claim if call.has_units {
+    last Bookings.units(call.flight.name, _) returned some(units) and units == call.sent_units
+  }
 
   booking = call.flight.booking()
   if call.has_units { call.sent_units = call.flight.units() }
