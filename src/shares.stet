@@ -242,15 +242,12 @@ fn Shares.find_on(self, beam: BeamId, minute: Int) -> Found {
 
   var found = Found {}
   for position in 0..@sharers.size {
-    invariant @lists(found.positions, found.asks, beam, minute)
     invariant every earlier in found.positions { earlier < position }
     invariant found.asks.sum(ask => ask.demand - ask.least)
       == @sharers.values()[..position].sum(sharer => sharer.wanted_on(beam, minute))
     invariant found.extra
       == @sharers.values()[..position].sum(sharer => sharer.extra_on(beam, minute))
     invariant found.extra == @extra_at(found.positions, minute)
-    invariant 0 <= found.extra <= position * network.max_units
-    invariant if found.has_begun { @has_begun(minute) }
 
     sharer = @sharers.value_at(position)
     if not sharer.is_on(beam, minute) { continue }

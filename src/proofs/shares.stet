@@ -20,11 +20,8 @@ proof fn sum_of_the_rest(
 
   entries = was.entry_list()
   at = was.position(flight) else 0
-  prove every i, entry in entries { (entry.key == flight) == (i == at) }
   filter_all(entries[..at], entry => entry.key != flight)
   filter_all(entries[at + 1..], entry => entry.key != flight)
-  prove identical(entries, entries[..at] + [entries[at]] + entries[at + 1..])
-  prove identical(rest.entry_list(), entries.without(at))
   prove identical(rest.values(), was.values().without(at))
   sum_without(was.values(), at, f)
 }
@@ -35,8 +32,4 @@ pub proof fn nothing_on_an_unused_beam(shares: Shares, beam: BeamId, minute: Int
   }
 
   claim shares.extra_on(beam, minute) == 0 == shares.wanted_on(beam, minute)
-
-  prove every flight, sharer in shares.sharers {
-    identical(shares.booking_of(flight), sharer.booking) and not sharer.is_on(beam, minute)
-  }
 }
