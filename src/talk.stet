@@ -197,6 +197,7 @@ fn skip_line(
 
     if connection.buffered().find('\n') is some(end) { return connection.skip(end + 1) }
     connection.skip(connection.buffered_size())
+    _ = tasks.yield_now()  // A fast sender may never make this call wait.
     check_units(edit connection, network, edit call)
     timeout = deadline - Clock.monotonic()
     if timeout <= 0s { fail listener.EndReason.idle }
