@@ -1,9 +1,15 @@
 # Notes
 
+## Open questions
+- Should a `demand` apply to the rest of a handover that's under way? The ticket says "from the next
+  minute on", but SPEC.md leaves such a handover untouched (rule 3), and a larger least might not
+  fit in it (rule 1). So the handover keeps the old least, and the new numbers apply once it's over.
+
 ## What must always hold
 1. No beam is ever booked beyond its capacity, in any minute.
 2. A flight is only given service from a beam in minutes that it spends wholly inside that beam.
-3. A revision never changes a minute that has begun, or a handover that is under way.
+3. A revision never changes a minute that has begun, or a handover that is under way. A `demand` is
+   a revision too, so those minutes keep the demand and least that they had.
 4. However a call ends, all of its future capacity is free for other flights.
 5. Nothing that one call does changes another flight's plan for the worse, except that it may lower
    that flight's units, though never below its least.
@@ -19,6 +25,8 @@
     its capacity. In minutes to come, none is left over while a flight on that beam, outside a
     handover, is short of its demand.
 13. A call is told of every change to its units, at the latest as the first changed minute begins.
+14. A `demand` that doesn't raise the flight's least never costs it a minute of service.
+15. A refused `demand` changes nothing.
 
 ## Other rules
 - A handover lasts a set number of whole minutes, in which the flight is inside both beams and holds
@@ -28,7 +36,11 @@
 - If a flight leaves a beam in a minute that has begun, or in a handover that's under way, the
   booking stays. Those minutes don't count as service, and the call is warned with `left_beam`.
 - A beam carries all of a flight's least or none, and a least stays with the flight that booked it
-  first. A `least` of null counts as left out.
+  first. A `least` of null counts as left out, so it's refused in a `demand`.
+- Rule 14 counts minutes. A `demand` gets the best plan, as any revision does, so a gap may move.
+- A flight that raises its least gives up the beams that are too full for it. Others may take that
+  room before it lowers its least again.
+- The cause in a warning of the current minute goes by the least that the flight had as it began.
 - Once a minute has begun, a flight's units in it never change, even if another flight ends.
 - A call gets its `update` about units even while it's partway through sending a line. That gives
   it no more time to finish the line.
@@ -63,8 +75,8 @@
   diverted has waited at its airport. It still needs service meanwhile.
 - For the earliest arrival, a flight is in the air from when it's first due to have left, or reports
   that it has. So a delay sets one for a flight that's overdue at its gate, even on a new route.
-- Only an `open` or a `divert` is refused for a route that's over. A delay or a position is taken
-  however long ago the flight was due to arrive, since it may be that late.
+- Only an `open` or a `divert` is refused for a route that's over. A delay, a position or a
+  `demand` is taken however long ago the flight was due to arrive, since it may be that late.
 - Room for a least that's freed goes to whichever flight is planned next. There's no queue for it.
 - If the server's clock is set back, even to put right a jump ahead, an open call's time stands
   still until the clock catches up. Its positions and diversions are judged by the call's time.
