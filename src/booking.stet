@@ -4,6 +4,8 @@ import ./network { BeamId }
 
 pub type Demand = Int where 1 <= it <= network.max_units
 
+pub data Ask { least: Demand, demand: Demand } where least <= demand
+
 // One minute of a plan. In a handover, the flight holds its least in both beams.
 pub type Slot = idle | on(BeamId) | handover(from: BeamId, to: BeamId)
 
@@ -24,7 +26,7 @@ pub fn Slot.ends_on(self) -> BeamId? {
 }
 
 // `slots` has one item for each minute from `start`, and the flight is idle in all other minutes.
-pub data Booking { least: Demand, start: Minute, slots: List<Slot> = [] }
+pub data Booking { ask: Ask, start: Minute, slots: List<Slot> = [] }
 
 pub fn Booking.end(self) -> Int { @start + @slots.size }
 
@@ -43,7 +45,7 @@ pub spec fn held_in(slots: [Slot]) -> Int { slots.count(slot => slot is not :idl
 
 // The units of a beam that this booking holds in a minute.
 pub fn Booking.units(self, beam: BeamId, minute: Int) -> Int {
-  if @slot_at(minute).holds(beam) { @least } else { 0 }
+  if @slot_at(minute).holds(beam) { @ask.least } else { 0 }
 }
 
 // Whether a change from this booking to `other` changes how a beam is used in a minute.
@@ -77,7 +79,7 @@ pub fn Booking.first_open(self, now: Minute) -> Int {
 
 // Returns this booking with `rest` in place of all its slots from `first_open` on.
 pub fn Booking.revised(self, now: Minute, rest: [Slot]) -> Booking {
-  claim result.least == @least and result.start == @start
+  claim result.ask == @ask and result.start == @start
   claim every minute: Int {
     if @is_settled(minute, now) { result.slot_at(minute) == @slot_at(minute) }
   }

@@ -1,3 +1,5 @@
+import ./fixtures { exactly }
+
 // On beam 0 in minute 10, then one handover in minutes 11 and 12, and another in 13 and 14.
 fn two_handovers() -> Booking {
   slots: List<Slot> = [
@@ -8,7 +10,7 @@ fn two_handovers() -> Booking {
     :handover(1, 2),
     :on(2),
   ]
-  Booking { least: 3, start: 10, slots }
+  Booking { ask: exactly(3), start: 10, slots }
 }
 
 test "a handover holds the least in both beams" {
@@ -30,6 +32,6 @@ test "a revision replaces only what isn't settled" {
 }
 
 test "a revision after the booking's end leaves the minutes between idle" {
-  booking = Booking { least: 1, start: 10, slots: [:on(0)] }
+  booking = Booking { ask: exactly(1), start: 10, slots: [:on(0)] }
   expect booking.revised(12, [:on(1)]).slots == [:on(0), :idle, :idle, :on(1)]
 }

@@ -1,9 +1,9 @@
 // Helpers that several modules' tests share. Most tests fly along the equator, where a degree of
 // longitude is 111.2 km.
+import ./booking { Ask }
 import ./earth { Circle, Point }
 import ./network { Beam, Network }
 import ./route { Route, Waypoint }
-import ./spare { Ask }
 
 // The time that's this many minutes after the start of minute 0.
 pub fn at(minute: F64) -> Moment {

@@ -2,7 +2,7 @@
 // between the making of a plan and its entry in the ledger. `uses Bookings` keeps it that way.
 part flight_terms, proofs/flight
 
-import ./booking { Booking, Slot, held_in }
+import ./booking { Ask, Booking, Slot, held_in }
 import ./course { Course }
 import ./ledger { Bookings }
 import ./minutes { Minute }
@@ -10,7 +10,6 @@ import ./network { BeamId, Cover, Network, is_in_order, offers }
 import ./outages { Outage }
 import ./planner
 import ./route { Route, Waypoint }
-import ./spare { Ask }
 
 // A flight has to arrive within this time of its call's opening, which bounds what it holds.
 pub const horizon_minutes = 72 * 60

@@ -58,7 +58,7 @@ fn expect_not_overbooked(bookings: [Booking]) {
   for booking in bookings {
     for i, slot in booking.slots {
       for beam in beams_of(slot) {
-        loads.get_or_insert((beam, booking.start + i), 0) += booking.least
+        loads.get_or_insert((beam, booking.start + i), 0) += booking.ask.least
       }
     }
   }
@@ -114,9 +114,13 @@ fn beams_over(route: Route, minute: Int) -> List<u16> {
 // The beams that a flight is inside, and that the other flights leave enough of.
 fn usable_beams(told: Told, others: [Booking], minute: Int) -> List<u16> {
   beams_over(told.route, minute).filter(beam => {
-    load =
-      others.sum(other => if beams_of(slot_of(other, minute)).has(beam) { other.least } else { 0 })
-    load + told.booking.least <= capacity
+    load = others.sum(other => if beams_of(slot_of(other, minute)).has(beam) {
+      other.ask.least
+    } else {
+      0
+    })
+
+    load + told.booking.ask.least <= capacity
   })
 }
 

@@ -2,11 +2,10 @@
 // left is shared. All calls share one ledger and edit it in place, where a panic would end the
 // server, so each method that edits it has to claim that it never panics.
 
-import ./booking { Booking, Slot }
+import ./booking { Ask, Booking, Slot }
 import ./minutes { Minute }
 import ./network { BeamId, Capacity }
 import ./shares { Shares, nothing_on_an_unused_beam }
-import ./spare { Ask }
 
 pub shared port Bookings = Ledger { open, booking, has_room, revise, units, close }
 
@@ -49,6 +48,14 @@ pub type Ledger {
   }
 
   claim follows(@shares, @bookings)
+
+  // Every flight that wants more than its least takes part in sharing.
+  claim every flight: Text {
+    if @bookings.get(flight) is some(own) and @shares.booking_of(flight) is none {
+      own.ask.least == own.ask.demand
+    }
+  }
+
   claim every minute: Int {
     if @shares.has_begun(minute) { minute <= @latest }
   }
@@ -82,22 +89,20 @@ pub fn Ledger.booking(self, flight: Str) -> Booking? { @bookings.get(flight) }
 pub fn Ledger.open(edit self, flight: Str, ask: Ask, start: Minute) -> Bool {
   claim never panics
   claim result == not (old @bookings).has(flight)
-  claim if result { @bookings.get(flight) == Booking { least: ask.least, start } }
+  claim if result { @bookings.get(flight) == Booking { ask, start } }
   claim every other: Text {
     (result and other == flight) or @bookings.get(other) == (old @bookings).get(other)
   }
 
-  // It asks for the demand that was given, and no other flight's demand or units change.
-  claim if result { (@shares.demand_of(flight) else ask.least) == ask.demand }
+  // No other flight's units change.
   claim every other: Text, minute: Int {
     (result and other == flight)
-      or (@shares.demand_of(other) == (old @shares).demand_of(other)
-        and @shares.extra_of(other, minute) == (old @shares).extra_of(other, minute))
+      or @shares.extra_of(other, minute) == (old @shares).extra_of(other, minute)
   }
 
   if @bookings.has(flight) { return false }
   @latest = proof_only(max(@latest, start - 1))
-  @bookings[flight] = Booking { least: ask.least, start }
+  @bookings[flight] = Booking { ask, start }
   @shares.open(flight, ask, start)
   true
 }
@@ -106,11 +111,12 @@ pub fn Ledger.open(edit self, flight: Str, ask: Ask, start: Minute) -> Bool {
 pub fn Ledger.has_room(self, flight: Str, beam: BeamId, minute: Int) -> Bool {
   claim result
     == (@bookings.get(flight) is some(own)
-      and booked(@bookings, beam, minute) - own.units(beam, minute) + own.least
+      and booked(@bookings, beam, minute) - own.units(beam, minute) + own.ask.least
         <= capacity_of(@capacities, beam))
 
   own = @bookings.get(flight) else return false
-  @loads.of(beam, minute) - own.units(beam, minute) + own.least <= capacity_of(@capacities, beam)
+  @loads.of(beam, minute) - own.units(beam, minute) + own.ask.least
+    <= capacity_of(@capacities, beam)
 }
 
 fn Ledger.fits(self, flight: Str, booking: Booking) -> Bool {
@@ -148,11 +154,10 @@ pub fn Ledger.revise(edit self, flight: Str, now: Minute, rest: [Slot]) -> Bool 
     other == flight or @bookings.get(other) == (old @bookings).get(other)
   }
 
-  // No flight's demand changes, and nor do its units in a minute that has begun.
+  // No flight's units change in a minute that has begun.
   claim every any_flight: Text, minute: Int {
-    @shares.demand_of(any_flight) == (old @shares).demand_of(any_flight)
-      and (minute > now
-        or @shares.extra_of(any_flight, minute) == (old @shares).extra_of(any_flight, minute))
+    minute > now
+      or @shares.extra_of(any_flight, minute) == (old @shares).extra_of(any_flight, minute)
   }
 
   was = @bookings.get(flight) else return false
@@ -161,8 +166,8 @@ pub fn Ledger.revise(edit self, flight: Str, now: Minute, rest: [Slot]) -> Bool 
 
   var changed = Set<(BeamId, Int)>()
   if not @shares.is_empty() { add_changes(edit changed, was, revised, now) }
-  @loads.add(was, -was.least)
-  @loads.add(revised, revised.least)
+  @loads.add(was, -was.ask.least)
+  @loads.add(revised, revised.ask.least)
   @shares.rebook(flight, revised)
   @bookings[flight] = revised
   share_out(edit @shares, changed, @capacities, @loads, proof_only(@bookings))
@@ -178,17 +183,16 @@ pub fn Ledger.units(edit self, flight: Str, now: Minute) -> List<Int>? {
   // They're the flight's share, and lie between its least and its demand.
   claim if result is some(units) and @bookings.get(flight) is some(own) {
     units.size == own.slots.size and every i, amount in units {
-      amount == own.least + @shares.extra_of(flight, own.start + i)
-        and own.least <= amount <= (@shares.demand_of(flight) else own.least)
-        and (own.slots[i] is :on(_) or amount == own.least)
+      amount == own.ask.least + @shares.extra_of(flight, own.start + i)
+        and own.ask.least <= amount <= own.ask.demand
+        and (own.slots[i] is :on(_) or amount == own.ask.least)
     }
   }
 
   // Asking changes no flight's units, except to share out what had been freed.
   claim every any_flight: Text, minute: Int {
-    @shares.demand_of(any_flight) == (old @shares).demand_of(any_flight)
-      and (has_minute(old @freed, minute)
-        or @shares.extra_of(any_flight, minute) == (old @shares).extra_of(any_flight, minute))
+    has_minute(old @freed, minute)
+      or @shares.extra_of(any_flight, minute) == (old @shares).extra_of(any_flight, minute)
   }
 
   @share_freed()
@@ -210,9 +214,8 @@ pub fn Ledger.close(edit self, flight: Str, now: Minute) {
   // freed now is only in minutes that haven't begun.
   claim every other: Text, minute: Int {
     other == flight
-      or (@shares.demand_of(other) == (old @shares).demand_of(other)
-        and (has_minute(old @freed, minute)
-          or @shares.extra_of(other, minute) == (old @shares).extra_of(other, minute)))
+      or has_minute(old @freed, minute)
+      or @shares.extra_of(other, minute) == (old @shares).extra_of(other, minute)
   }
 
   claim every minute: Int {
@@ -223,7 +226,7 @@ pub fn Ledger.close(edit self, flight: Str, now: Minute) {
   @latest = proof_only(max(@latest, now))
   @freed_in = now
   was = @bookings.swap_remove(flight) else return
-  @loads.add(was, -was.least)
+  @loads.add(was, -was.ask.least)
   @shares.close(flight)
   if not @shares.is_empty() {
     add_changes(edit @freed, was, Booking { ..was, slots: [] }, now)

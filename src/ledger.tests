@@ -104,7 +104,7 @@ fn share_at_random(seed: Int) {
       least = 1 + rng.below(3)
       ask = Ask { least, demand: least + rng.below(3) * rng.below(5) }
       expect ledger.open(name, ask, now + 1) and plain.open(name, exactly(least), now + 1)
-      flights.push(Modeled { name, ask, booking: Booking { least, start: now + 1 } })
+      flights.push(Modeled { name, ask, booking: Booking { ask, start: now + 1 } })
       continue
     }
 
@@ -126,11 +126,15 @@ fn share_at_random(seed: Int) {
       else => {
         rest = List.filled_by(rng.below(8), _ => any_slot(edit rng))
         expect ledger.revise(name, now, rest) == plain.revise(name, now, rest)
-        flights[who].booking = plain.booking(name) else panic("it's open")
+        flights[who].booking.slots = plain.bookings[name].slots
       }
     }
 
-    expect ledger.bookings == plain.bookings
+    expect ledger.bookings.size == plain.bookings.size and flights.all(flight => {
+      ledger.bookings[flight.name] == flight.booking
+        and plain.bookings[flight.name]
+          == Booking { ..flight.booking, ask: exactly(flight.ask.least) }
+    })
   }
 }
 

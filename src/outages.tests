@@ -1,10 +1,10 @@
 import ./booking { Slot }
-import ./fixtures { along_equator, equator_beams }
+import ./fixtures { along_equator, equator_beams, exactly }
 
 // At a degree a minute, it's inside beam 0 in minutes 0 to 3, and inside beam 1 in minutes 3 to 10.
 fn outages_of(slots: [Slot], now: Minute = -1, has_room: Bool = true) -> List<Outage> {
   route = along_equator([(0.0, 0.0), (13.0, 13.0)])
-  booking = Booking { least: 1, start: 0, slots: copy slots }
+  booking = Booking { ask: exactly(1), start: 0, slots: copy slots }
   find(equator_beams([0.0, 7.0], 5), route, booking, now, (_, _) => has_room)
 }
 

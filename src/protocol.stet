@@ -1,14 +1,13 @@
 // The messages of a call. Each is a JSON object on a line of its own, and "type" says which it is.
 import json { Json }
 import time { Timestamp }
-import ./booking { Booking, Demand, Slot }
+import ./booking { Ask, Booking, Demand, Slot }
 import ./earth { Point }
 import ./flight
 import ./minutes
 import ./network { Network }
 import ./outages { Cause, Outage, includes }
 import ./route
-import ./spare { Ask }
 
 pub type FlightName = Text
   where 1 <= it.size <= 64 and it.bytes.all(byte => byte is '!'..='~'),

@@ -2,20 +2,19 @@
 // planning, which sees only the leasts.
 part shares_terms, proofs/shares
 
-import ./booking { Booking, Demand }
+import ./booking { Ask, Booking }
 import ./minutes { Minute }
 import ./network { BeamId, Capacity }
-import ./spare { Ask }
+import ./spare
 
 // A flight whose demand is more than its least.
 type Sharer {
   booking: Booking,
-  demand: Demand,
   now: Int,                     // The latest minute that its call has seen begin.
   extras: List<Capacity> = [],  // What it has beyond its least, in each of the booking's slots.
 }
-  claim @booking.least <= @demand and @extras.size == @booking.slots.size
-  claim every extra in @extras { @booking.least + extra <= @demand }
+  claim @extras.size == @booking.slots.size
+  claim every extra in @extras { @booking.ask.least + extra <= @booking.ask.demand }
 
 // A flight in a handover isn't on either beam, so it takes no part.
 fn Sharer.is_on(self, beam: BeamId, minute: Int) -> Bool { @booking.slot_at(minute) == :on(beam) }
@@ -26,9 +25,9 @@ fn Sharer.extra_in(self, minute: Int) -> Capacity {
 
 // The flight keeps its extra units only in the minutes whose slots stay as they were.
 fn Sharer.rebooked(self, booking: Booking) -> Sharer {
-  proved require booking.least == @booking.least
+  proved require booking.ask == @booking.ask
   claim never panics
-  claim identical(result.booking, booking) and result.demand == @demand and result.now == @now
+  claim identical(result.booking, booking) and result.now == @now
   claim every minute: Int {
     result.extra_in(minute)
       == if booking.slot_at(minute) == @booking.slot_at(minute) { @extra_in(minute) } else { 0 }
@@ -39,7 +38,7 @@ fn Sharer.rebooked(self, booking: Booking) -> Sharer {
     if booking.slots[i] == @booking.slot_at(minute) { @extra_in(minute) } else { 0 }
   })
 
-  Sharer { booking, demand: @demand, now: @now, extras }
+  Sharer { booking, now: @now, extras }
 }
 
 // The sharers are in the order that their calls opened, which settles ties.
@@ -58,9 +57,12 @@ pub fn Shares.is_empty(self) -> Bool {
 pub fn Shares.open(edit self, flight: Str, ask: Ask, start: Minute) {
   proved require @booking_of(flight) is none
   claim never panics
-  claim (@demand_of(flight) else ask.least) == ask.demand
-  claim @booking_of(flight) is none
-    or identical(@booking_of(flight), Booking { least: ask.least, start })
+  claim if ask.least == ask.demand {
+    @booking_of(flight) is none
+  } else {
+    identical(@booking_of(flight), Booking { ask, start })
+  }
+
   claim every other: Text {
     other == flight or identical(@sharers.get(other), (old @sharers).get(other))
   }
@@ -72,20 +74,18 @@ pub fn Shares.open(edit self, flight: Str, ask: Ask, start: Minute) {
   claim every beam: BeamId, minute: Int { @agrees_on(old self, beam, minute) }
 
   if ask.least == ask.demand { return }
-  booking = Booking { least: ask.least, start }
-  @sharers[flight] = Sharer { booking, demand: ask.demand, now: start - 1 }
+  @sharers[flight] = Sharer { booking: Booking { ask, start }, now: start - 1 }
 }
 
 pub fn Shares.rebook(edit self, flight: Str, booking: Booking) {
-  proved require if @booking_of(flight) is some(was) { was.least == booking.least }
+  proved require if @booking_of(flight) is some(was) { was.ask == booking.ask }
   claim never panics
   claim every other: Text {
-    @demand_of(other) == (old self).demand_of(other)
-      and if other == flight and @demand_of(flight) is not none {
-        identical(@booking_of(other), booking)
-      } else {
-        identical(@booking_of(other), (old self).booking_of(other))
-      }
+    if other == flight and (old self).booking_of(flight) is not none {
+      identical(@booking_of(other), booking)
+    } else {
+      identical(@booking_of(other), (old self).booking_of(other))
+    }
   }
 
   claim every minute: Int { @has_begun(minute) == (old self).has_begun(minute) }
@@ -178,11 +178,11 @@ pub fn Shares.units(self, flight: Str, booking: Booking) -> List<Int> {
   claim never panics
   claim result.size == booking.slots.size
   claim every i, units in result {
-    units == booking.least + @extra_of(flight, booking.start + i)
+    units == booking.ask.least + @extra_of(flight, booking.start + i)
   }
 
-  sharer = @sharers.get(flight) else return List.filled(booking.slots.size, booking.least)
-  List.filled_by(booking.slots.size, i => booking.least + sharer.extra_in(booking.start + i))
+  sharer = @sharers.get(flight) else return List.filled(booking.slots.size, booking.ask.least)
+  List.filled_by(booking.slots.size, i => booking.ask.least + sharer.extra_in(booking.start + i))
 }
 
 // Shares `room`, which is what the leasts leave of a beam in one minute, among the flights on it.
@@ -252,7 +252,7 @@ fn Shares.find_on(self, beam: BeamId, minute: Int) -> Found {
     sharer = @sharers.value_at(position)
     if not sharer.is_on(beam, minute) { continue }
     found.positions.push(position)
-    found.asks.push(Ask { least: sharer.booking.least, demand: sharer.demand })
+    found.asks.push(sharer.booking.ask)
     found.extra += sharer.extra_in(minute)
     if minute <= sharer.now { found.has_begun = true }
   }
@@ -269,7 +269,7 @@ fn Shares.set_extra(
 ) {
   proved require @sharers.values().get(position) is some(was)
     and was.is_on(beam, minute)
-    and was.booking.least + extra <= was.demand
+    and was.booking.ask.least + extra <= was.booking.ask.demand
   claim never panics
   claim @differs_only_on(old self, beam, minute)
   claim every i, sharer in @sharers.values() {

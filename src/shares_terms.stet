@@ -1,10 +1,8 @@
 // The terms that the claims about shares use.
 part of shares
 
-// These two are none for a flight that only asks for its least.
+// This is none for a flight that only asks for its least.
 pub spec fn Shares.booking_of(self, flight: Str) -> Booking? { @sharers.get(flight)?.booking }
-
-pub spec fn Shares.demand_of(self, flight: Str) -> Demand? { @sharers.get(flight)?.demand }
 
 // The units that a flight has beyond its least.
 pub spec fn Shares.extra_of(self, flight: Str, minute: Int) -> Int {
@@ -26,7 +24,7 @@ spec fn Sharer.extra_on(self, beam: BeamId, minute: Int) -> Int {
 }
 
 spec fn Sharer.wanted_on(self, beam: BeamId, minute: Int) -> Int {
-  if @is_on(beam, minute) { @demand - @booking.least } else { 0 }
+  if @is_on(beam, minute) { @booking.ask.demand - @booking.ask.least } else { 0 }
 }
 
 // Whether any sharer's call has seen a minute begin.
@@ -41,10 +39,7 @@ pub spec fn Shares.fills(self, beam: BeamId, minute: Int, room: Int) -> Bool {
 }
 
 pub spec fn Shares.has_flights_of(self, other: Shares) -> Bool {
-  every flight: Text {
-    identical(@booking_of(flight), other.booking_of(flight))
-      and @demand_of(flight) == other.demand_of(flight)
-  }
+  every flight: Text { identical(@booking_of(flight), other.booking_of(flight)) }
 }
 
 pub spec fn Shares.agrees_on(self, other: Shares, beam: BeamId, minute: Int) -> Bool {
@@ -58,8 +53,7 @@ spec fn Shares.lists(self, positions: [Size], asks: [Ask], beam: BeamId, minute:
   asks.size == positions.size and every i, position in positions {
     position < sharers.size
       and sharers[position].is_on(beam, minute)
-      and asks[i].least == sharers[position].booking.least
-      and asks[i].demand == sharers[position].demand
+      and asks[i] == sharers[position].booking.ask
       and every earlier in 0..i { positions[earlier] < position }
   }
 }
@@ -76,12 +70,9 @@ spec fn Shares.extra_at(self, positions: [Size], minute: Int) -> Int {
 spec fn Shares.differs_only_on(self, was: Shares, beam: BeamId, minute: Int) -> Bool {
   identical(@sharers.keys(), was.sharers.keys()) and every i, sharer in @sharers.values() {
     before = was.sharers.values()[i]
-    identical(sharer.booking, before.booking)
-      and sharer.demand == before.demand
-      and sharer.now == before.now
-      and every when: Int {
-        (when == minute and sharer.is_on(beam, minute))
-          or sharer.extra_in(when) == before.extra_in(when)
-      }
+    identical(sharer.booking, before.booking) and sharer.now == before.now and every when: Int {
+      (when == minute and sharer.is_on(beam, minute))
+        or sharer.extra_in(when) == before.extra_in(when)
+    }
   }
 }

@@ -1,11 +1,9 @@
 // Divides what the leasts leave of one beam, in one minute, among the flights that want more.
-import ./booking { Demand }
+import ./booking { Ask }
 import ./network { Capacity }
 
-pub data Ask { least: Demand, demand: Demand } where least <= demand
-
 // What a flight gets beyond its least, if all are brought as near to `level` units as they may be.
-fn Ask.extra_at(self, level: Int) -> Capacity { min(max(level, @least), @demand) - @least }
+fn extra_at(ask: Ask, level: Int) -> Capacity { min(max(level, ask.least), ask.demand) - ask.least }
 
 // Returns what each flight gets beyond its least. It's as if `spare` were given out a unit at a
 // time, to the flight with the fewest that's short of its demand, or in a tie to the earliest.
@@ -49,24 +47,24 @@ pub fn divide(asks: [Ask], spare: Capacity) -> List<Capacity> {
     invariant extras.sum() + left + taken_at(asks[done..], level) == spare
     invariant left == 0 or extras.sum() == taken_at(asks[..done], level + 1)
     invariant every i, extra in extras {
-      extra == asks[i].extra_at(level + 1) or (left == 0 and extra == asks[i].extra_at(level))
+      extra == extra_at(asks[i], level + 1) or (left == 0 and extra == extra_at(asks[i], level))
     }
 
     invariant every j in 0..done {
       every i in 0..j {
-        extras[i] == asks[i].extra_at(level + 1) or extras[j] == asks[j].extra_at(level)
+        extras[i] == extra_at(asks[i], level + 1) or extras[j] == extra_at(asks[j], level)
       }
     }
 
     is_raised = left > 0 and ask.least <= level < ask.demand
     if is_raised { left -= 1 }
-    extras.push(ask.extra_at(if is_raised { level + 1 } else { level }))
+    extras.push(extra_at(ask, if is_raised { level + 1 } else { level }))
   }
 
   extras
 }
 
-spec fn taken_at(asks: [Ask], level: Int) -> Int { asks.sum(ask => ask.extra_at(level)) }
+spec fn taken_at(asks: [Ask], level: Int) -> Int { asks.sum(ask => extra_at(ask, level)) }
 
 // Returns what's left of `spare` once all are brought to `level`, or none if there isn't enough.
 fn left_at(asks: [Ask], level: Int, spare: Capacity) -> Capacity? {
@@ -78,7 +76,7 @@ fn left_at(asks: [Ask], level: Int, spare: Capacity) -> Capacity? {
 
   var left: Capacity = spare
   for ask in asks {
-    extra = ask.extra_at(level)
+    extra = extra_at(ask, level)
     if extra > left { return none }
     left -= extra
   }
