@@ -6,6 +6,8 @@ pub type Demand = Int where 1 <= it <= network.max_units
 
 pub data Ask { least: Demand, demand: Demand } where least <= demand
 
+pub spec fn Ask.most_extra(self) -> Int { @demand - @least }
+
 // One minute of a plan. In a handover, the flight holds its least in both beams.
 pub type Slot = idle | on(BeamId) | handover(from: BeamId, to: BeamId)
 
@@ -26,12 +28,21 @@ pub fn Slot.ends_on(self) -> BeamId? {
 }
 
 // `slots` has one item for each minute from `start`, and the flight is idle in all other minutes.
-pub data Booking { ask: Ask, start: Minute, slots: List<Slot> = [] }
+pub data Booking {
+  ask: Ask,
+  start: Minute,
+  slots: List<Slot> = [],
+  earlier_asks: List<Ask> = [],  // These stand in for `ask` in the minutes before it applied.
+}
 
 pub fn Booking.end(self) -> Int { @start + @slots.size }
 
 pub fn Booking.slot_at(self, minute: Int) -> Slot {
   if @start <= minute < @end() { @slots[minute - @start] } else { :idle }
+}
+
+pub fn Booking.ask_at(self, minute: Int) -> Ask {
+  if @start <= minute < @start + @earlier_asks.size { @earlier_asks[minute - @start] } else { @ask }
 }
 
 pub fn Booking.held_minutes(self) -> Int { @slots.count(slot => slot is not :idle) }
@@ -45,13 +56,20 @@ pub spec fn held_in(slots: [Slot]) -> Int { slots.count(slot => slot is not :idl
 
 // The units of a beam that this booking holds in a minute.
 pub fn Booking.units(self, beam: BeamId, minute: Int) -> Int {
-  if @slot_at(minute).holds(beam) { @ask.least } else { 0 }
+  if @slot_at(minute).holds(beam) { @ask_at(minute).least } else { 0 }
 }
 
 // Whether a change from this booking to `other` changes how a beam is used in a minute.
 pub spec fn Booking.differs_on(self, other: Booking, beam: BeamId, minute: Int) -> Bool {
   @slot_at(minute) != other.slot_at(minute)
     and (@slot_at(minute).holds(beam) or other.slot_at(minute).holds(beam))
+}
+
+// Whether this booking asks for what `was` did, in each minute in which it holds a beam.
+pub spec fn Booking.keeps_asks_of(self, was: Booking) -> Bool {
+  every minute: Int {
+    @slot_at(minute) is :idle or @ask_at(minute) == was.ask_at(minute)
+  }
 }
 
 // A minute is settled if it has begun, or if it's part of the handover that's under way.
@@ -79,7 +97,7 @@ pub fn Booking.first_open(self, now: Minute) -> Int {
 
 // Returns this booking with `rest` in place of all its slots from `first_open` on.
 pub fn Booking.revised(self, now: Minute, rest: [Slot]) -> Booking {
-  claim result.ask == @ask and result.start == @start
+  claim result.ask == @ask and result.earlier_asks == @earlier_asks and result.start == @start
   claim every minute: Int {
     if @is_settled(minute, now) { result.slot_at(minute) == @slot_at(minute) }
   }
@@ -98,4 +116,20 @@ pub fn Booking.revised(self, now: Minute, rest: [Slot]) -> Booking {
   prove settled[..kept] == @slots[..kept]
   prove held_in(settled[kept..]) == 0
   Booking { ..self, slots: settled + rest }
+}
+
+// Returns what's settled of this booking, with a new ask for all the minutes after that.
+pub fn Booking.asking(self, now: Minute, ask: Ask) -> Booking {
+  claim result.ask == ask and result.start == @start and result.end() == @first_open(now)
+  claim every minute in @start..@first_open(now) {
+    result.slot_at(minute) == @slot_at(minute) and result.ask_at(minute) == @ask_at(minute)
+  }
+
+  claim every minute: Int {
+    if minute >= @first_open(now) { result.ask_at(minute) == ask }
+  }
+
+  settled = @revised(now, [])
+  earlier_asks = List.filled_by(settled.slots.size, i => @ask_at(@start + i))
+  Booking { ..settled, ask, earlier_asks }
 }

@@ -35,3 +35,23 @@ test "a revision after the booking's end leaves the minutes between idle" {
   booking = Booking { ask: exactly(1), start: 10, slots: [:on(0)] }
   expect booking.revised(12, [:on(1)]).slots == [:on(0), :idle, :idle, :on(1)]
 }
+
+fn leasts_of(booking: Booking) -> List<Int> {
+  List.filled_by(6, i => Int(booking.ask_at(10 + i).least))
+}
+
+test "a new ask applies from the next minute, or once the handover under way is over" {
+  expect leasts_of(two_handovers().asking(9, exactly(5))) == [5, 5, 5, 5, 5, 5]
+  expect leasts_of(two_handovers().asking(10, exactly(5))) == [3, 5, 5, 5, 5, 5]
+  expect leasts_of(two_handovers().asking(11, exactly(5))) == [3, 3, 3, 5, 5, 5]
+}
+
+test "each minute keeps the ask that it had, through later asks and revisions" {
+  booking = two_handovers()
+    .asking(10, exactly(4))
+    .asking(10, exactly(5))
+    .revised(10, [:on(0), :on(0), :on(0)])
+    .asking(12, exactly(1))
+    .revised(12, [:on(0)])
+  expect [10, 11, 12, 13, 14].map(minute => booking.units(0, minute)) == [3, 5, 5, 1, 0]
+}

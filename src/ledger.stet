@@ -52,7 +52,7 @@ pub type Ledger {
   // Every flight that wants more than its least takes part in sharing.
   claim every flight: Text {
     if @bookings.get(flight) is some(own) and @shares.booking_of(flight) is none {
-      own.ask.least == own.ask.demand
+      every minute: Int { own.ask_at(minute).most_extra() == 0 }
     }
   }
 
@@ -111,11 +111,11 @@ pub fn Ledger.open(edit self, flight: Str, ask: Ask, start: Minute) -> Bool {
 pub fn Ledger.has_room(self, flight: Str, beam: BeamId, minute: Int) -> Bool {
   claim result
     == (@bookings.get(flight) is some(own)
-      and booked(@bookings, beam, minute) - own.units(beam, minute) + own.ask.least
+      and booked(@bookings, beam, minute) - own.units(beam, minute) + own.ask_at(minute).least
         <= capacity_of(@capacities, beam))
 
   own = @bookings.get(flight) else return false
-  @loads.of(beam, minute) - own.units(beam, minute) + own.ask.least
+  @loads.of(beam, minute) - own.units(beam, minute) + own.ask_at(minute).least
     <= capacity_of(@capacities, beam)
 }
 
@@ -166,8 +166,8 @@ pub fn Ledger.revise(edit self, flight: Str, now: Minute, rest: [Slot]) -> Bool 
 
   var changed = Set<(BeamId, Int)>()
   if not @shares.is_empty() { add_changes(edit changed, was, revised, now) }
-  @loads.add(was, -was.ask.least)
-  @loads.add(revised, revised.ask.least)
+  @loads.add(was, -1)
+  @loads.add(revised, 1)
   @shares.rebook(flight, revised)
   @bookings[flight] = revised
   share_out(edit @shares, changed, @capacities, @loads, proof_only(@bookings))
@@ -183,9 +183,10 @@ pub fn Ledger.units(edit self, flight: Str, now: Minute) -> List<Int>? {
   // They're the flight's share, and lie between its least and its demand.
   claim if result is some(units) and @bookings.get(flight) is some(own) {
     units.size == own.slots.size and every i, amount in units {
-      amount == own.ask.least + @shares.extra_of(flight, own.start + i)
-        and own.ask.least <= amount <= own.ask.demand
-        and (own.slots[i] is :on(_) or amount == own.ask.least)
+      ask = own.ask_at(own.start + i)
+      amount == ask.least + @shares.extra_of(flight, own.start + i)
+        and ask.least <= amount <= ask.demand
+        and (own.slots[i] is :on(_) or amount == ask.least)
     }
   }
 
@@ -226,7 +227,7 @@ pub fn Ledger.close(edit self, flight: Str, now: Minute) {
   @latest = proof_only(max(@latest, now))
   @freed_in = now
   was = @bookings.swap_remove(flight) else return
-  @loads.add(was, -was.ask.least)
+  @loads.add(was, -1)
   @shares.close(flight)
   if not @shares.is_empty() {
     add_changes(edit @freed, was, Booking { ..was, slots: [] }, now)
@@ -350,24 +351,25 @@ fn Loads.add_at(edit self, beam: BeamId, minute: Int, change: Int) {
   if load == 0 { @units.swap_remove((beam, minute)) } else { @units[(beam, minute)] = load }
 }
 
-// Adds `change` to the load wherever the booking holds a beam.
-fn Loads.add(edit self, booking: Booking, change: Int) {
+// Adds what a booking holds to the loads, or takes it away if `sign` is -1.
+fn Loads.add(edit self, booking: Booking, sign: Int) {
+  proved require sign == 1 or sign == -1
   proved require every beam: BeamId, minute: Int {
-    if booking.slot_at(minute).holds(beam) { 0 <= @of(beam, minute) + change <= network.max_units }
+    0 <= @of(beam, minute) + sign * booking.units(beam, minute) <= network.max_units
   }
 
   claim every beam: BeamId, minute: Int {
-    @of(beam, minute)
-      == (old self).of(beam, minute) + if booking.slot_at(minute).holds(beam) { change } else { 0 }
+    @of(beam, minute) == (old self).of(beam, minute) + sign * booking.units(beam, minute)
   }
 
   for next in booking.start..booking.end() {
     invariant every beam: BeamId, minute: Int {
       @of(beam, minute)
         == (old self).of(beam, minute)
-          + if minute < next and booking.slot_at(minute).holds(beam) { change } else { 0 }
+          + if minute < next { sign * booking.units(beam, minute) } else { 0 }
     }
 
+    change = sign * booking.ask_at(next).least
     match booking.slot_at(next) {
       :idle => {}
       :on(beam) => @add_at(beam, next, change)

@@ -14,7 +14,7 @@ type Sharer {
   extras: List<Capacity> = [],  // What it has beyond its least, in each of the booking's slots.
 }
   claim @extras.size == @booking.slots.size
-  claim every extra in @extras { @booking.ask.least + extra <= @booking.ask.demand }
+  claim every i, extra in @extras { extra <= @booking.ask_at(@booking.start + i).most_extra() }
 
 // A flight in a handover isn't on either beam, so it takes no part.
 fn Sharer.is_on(self, beam: BeamId, minute: Int) -> Bool { @booking.slot_at(minute) == :on(beam) }
@@ -25,7 +25,7 @@ fn Sharer.extra_in(self, minute: Int) -> Capacity {
 
 // The flight keeps its extra units only in the minutes whose slots stay as they were.
 fn Sharer.rebooked(self, booking: Booking) -> Sharer {
-  proved require booking.ask == @booking.ask
+  proved require booking.keeps_asks_of(@booking)
   claim never panics
   claim identical(result.booking, booking) and result.now == @now
   claim every minute: Int {
@@ -78,7 +78,7 @@ pub fn Shares.open(edit self, flight: Str, ask: Ask, start: Minute) {
 }
 
 pub fn Shares.rebook(edit self, flight: Str, booking: Booking) {
-  proved require if @booking_of(flight) is some(was) { was.ask == booking.ask }
+  proved require if @booking_of(flight) is some(was) { booking.keeps_asks_of(was) }
   claim never panics
   claim every other: Text {
     if other == flight and (old self).booking_of(flight) is not none {
@@ -178,11 +178,14 @@ pub fn Shares.units(self, flight: Str, booking: Booking) -> List<Int> {
   claim never panics
   claim result.size == booking.slots.size
   claim every i, units in result {
-    units == booking.ask.least + @extra_of(flight, booking.start + i)
+    units == booking.ask_at(booking.start + i).least + @extra_of(flight, booking.start + i)
   }
 
-  sharer = @sharers.get(flight) else return List.filled(booking.slots.size, booking.ask.least)
-  List.filled_by(booking.slots.size, i => booking.ask.least + sharer.extra_in(booking.start + i))
+  sharer = @sharers.get(flight)
+  List.filled_by(booking.slots.size, i => {
+    minute = booking.start + i
+    booking.ask_at(minute).least + (sharer?.extra_in(minute) else 0)
+  })
 }
 
 // Shares `room`, which is what the leasts leave of a beam in one minute, among the flights on it.
@@ -252,7 +255,7 @@ fn Shares.find_on(self, beam: BeamId, minute: Int) -> Found {
     sharer = @sharers.value_at(position)
     if not sharer.is_on(beam, minute) { continue }
     found.positions.push(position)
-    found.asks.push(sharer.booking.ask)
+    found.asks.push(sharer.booking.ask_at(minute))
     found.extra += sharer.extra_in(minute)
     if minute <= sharer.now { found.has_begun = true }
   }
@@ -269,7 +272,7 @@ fn Shares.set_extra(
 ) {
   proved require @sharers.values().get(position) is some(was)
     and was.is_on(beam, minute)
-    and was.booking.ask.least + extra <= was.booking.ask.demand
+    and extra <= was.booking.ask_at(minute).most_extra()
   claim never panics
   claim @differs_only_on(old self, beam, minute)
   claim every i, sharer in @sharers.values() {

@@ -24,7 +24,7 @@ spec fn Sharer.extra_on(self, beam: BeamId, minute: Int) -> Int {
 }
 
 spec fn Sharer.wanted_on(self, beam: BeamId, minute: Int) -> Int {
-  if @is_on(beam, minute) { @booking.ask.demand - @booking.ask.least } else { 0 }
+  if @is_on(beam, minute) { @booking.ask_at(minute).most_extra() } else { 0 }
 }
 
 // Whether any sharer's call has seen a minute begin.
@@ -53,7 +53,7 @@ spec fn Shares.lists(self, positions: [Size], asks: [Ask], beam: BeamId, minute:
   asks.size == positions.size and every i, position in positions {
     position < sharers.size
       and sharers[position].is_on(beam, minute)
-      and asks[i] == sharers[position].booking.ask
+      and asks[i] == sharers[position].booking.ask_at(minute)
       and every earlier in 0..i { positions[earlier] < position }
   }
 }
