@@ -7,11 +7,11 @@ import ./minutes { Minute }
 import ./network { BeamId, Capacity }
 import ./shares { Shares, nothing_on_an_unused_beam }
 
-pub shared port Bookings = Ledger { open, booking, has_room, revise, units, close }
+pub shared port Bookings = Ledger { open, booking, has_room, revise, change_ask, units, close }
 
 pub type Ledger {
   capacities: List<Capacity>,
-  bookings: Map<Text, Booking> = Map(),
+  bookings: Map<Text, Booking> = Map(),  // These are in the order that their calls opened.
   loads: Loads = Loads {},
   shares: Shares = Shares.new(),
 
@@ -163,7 +163,33 @@ pub fn Ledger.revise(edit self, flight: Str, now: Minute, rest: [Slot]) -> Bool 
   was = @bookings.get(flight) else return false
   revised = was.revised(now, rest)
   if not @fits(flight, revised) { return false }
+  @rebook(flight, now, revised)
+  true
+}
 
+// Gives a flight a new ask in the minutes that aren't settled. The beams that it held in those may
+// be too full for it now, so it gives them up, and has to be planned again.
+pub fn Ledger.change_ask(edit self, flight: Str, now: Minute, ask: Ask) {
+  claim never panics
+  claim @bookings.get(flight) == (old @bookings).get(flight)?.asking(now, ask)
+  claim every other: Text {
+    other == flight or @bookings.get(other) == (old @bookings).get(other)
+  }
+
+  // No flight's units change in a minute that has begun.
+  claim every any_flight: Text, minute: Int {
+    minute > now
+      or @shares.extra_of(any_flight, minute) == (old @shares).extra_of(any_flight, minute)
+  }
+
+  was = @bookings.get(flight) else return
+  settled = was.asking(now, ask)
+  if ask.least < ask.demand { @shares.admit(flight, @bookings) }
+  @rebook(flight, now, settled)
+}
+
+fn Ledger.rebook(edit self, flight: Str, now: Minute, revised: Booking) {
+  was = @bookings[flight]
   var changed = Set<(BeamId, Int)>()
   if not @shares.is_empty() { add_changes(edit changed, was, revised, now) }
   @loads.add(was, -1)
@@ -171,7 +197,6 @@ pub fn Ledger.revise(edit self, flight: Str, now: Minute, rest: [Slot]) -> Bool 
   @shares.rebook(flight, revised)
   @bookings[flight] = revised
   share_out(edit @shares, changed, @capacities, @loads, proof_only(@bookings))
-  true
 }
 
 // Returns the units that a flight has in each slot of its booking, or none if it isn't open.
@@ -226,12 +251,14 @@ pub fn Ledger.close(edit self, flight: Str, now: Minute) {
   if now != @freed_in { @share_freed() }
   @latest = proof_only(max(@latest, now))
   @freed_in = now
-  was = @bookings.swap_remove(flight) else return
+  was = @bookings.get(flight) else return
   @loads.add(was, -1)
   @shares.close(flight)
   if not @shares.is_empty() {
     add_changes(edit @freed, was, Booking { ..was, slots: [] }, now)
   }
+
+  @bookings.retain((name, _) => name != flight)
 }
 
 fn Ledger.share_freed(edit self) {

@@ -72,19 +72,57 @@ test "after the clock is set back, past units only give way to a least that need
   expect ledger.units("a", 3) == [3, 3, 1, 1]
 }
 
-// The model's flight. It's given its units as each minute begins, and they're never changed.
-data Modeled { name: Text, ask: Ask, booking: Booking, had: Map<Int, Int> = Map() }
+test "a new ask leaves the past as it was, and closing frees each minute's own least" {
+  var ledger = Ledger.new([6])
+  for flight in ["a", "b"] { ledger.park(flight, 0) }
+  ledger.change_ask("a", 2, exactly(5))
+  expect ledger.revise("a", 2, [:on(0), :on(0)])
+  expect ledger.units("a", 2) == [3, 3, 5, 5] and ledger.units("b", 2) == [3, 3, 1, 1]
+
+  for flight in ["a", "b"] { ledger.close(flight, 2) }
+  expect ledger.loads.units.is_empty()
+}
+
+test "a flight that begins to share doesn't hold up what was freed in minutes that have begun" {
+  var ledger = Ledger.new([6])
+  expect ledger.open("exact", exactly(2), 1) and ledger.revise("exact", 0, [:on(0), :on(0), :on(0)])
+  for flight in ["a", "b"] { ledger.park(flight, 0) }
+  ledger.close("b", 1)
+  ledger.change_ask("exact", 3, Ask { least: 1, demand: 6 })
+  expect ledger.units("a", 3) == [2, 4, 4, 6]
+}
+
+test "after the clock is set back, a minute is shared again by the asks that it had" {
+  var ledger = Ledger.new([6])
+  ledger.park("a", 0)
+  ledger.change_ask("a", 2, exactly(1))
+  expect ledger.revise("a", 2, [:on(0), :on(0)])
+  expect ledger.units("a", 2) == [6, 6, 1, 1]
+  ledger.park("b", 0)
+  expect ledger.units("a", 2) == [3, 3, 1, 1] and ledger.units("b", 0) == [3, 3, 5, 5]
+}
+
+// The model's flight. It's given its units as each minute begins, and they're never changed. Each
+// of its asks comes with the first minute that it's for.
+data Modeled { name: Text, asks: List<(Int, Ask)>, booking: Booking, had: Map<Int, Int> = Map() }
+
+fn Modeled.ask_in(self, minute: Int) -> Ask {
+  (@asks.last_where(((from, _)) => from <= minute) else @asks[0]).1
+}
 
 const capacities = [7, 12]
 
 fn modeled_units(flights: [Modeled], who: Int, minute: Int) -> Int {
   own = flights[who]
   if own.had.get(minute) is some(units) { return units }
-  :on(beam) = own.booking.slot_at(minute) else return own.ask.least
-  asks = flights.map(flight => match flight.booking.slot_at(minute) {
-    :on(held) if held == beam => (Int(flight.ask.demand), Int(flight.ask.least))
-    :handover(_, _) => (Int(flight.ask.least), Int(flight.ask.least))
-    else => (0, 0)
+  :on(beam) = own.booking.slot_at(minute) else return own.ask_in(minute).least
+  asks = flights.map(flight => {
+    ask = flight.ask_in(minute)
+    match flight.booking.slot_at(minute) {
+      :on(held) if held == beam => (Int(ask.demand), Int(ask.least))
+      :handover(_, _) => (Int(ask.least), Int(ask.least))
+      else => (0, 0)
+    }
   })
 
   one_unit_at_a_time(asks, capacities[beam])[who]
@@ -94,21 +132,30 @@ fn any_slot(edit rng: random.Rng) -> Slot {
   rng.choice([Slot.idle, :on(0), :on(0), :on(1), :on(1), :handover(0, 1)]) else panic("no slots")
 }
 
+fn any_ask(edit rng: random.Rng) -> Ask {
+  least = 1 + rng.below(3)
+  Ask { least, demand: least + rng.below(3) * rng.below(5) }
+}
+
 fn share_at_random(seed: Int) {
   var rng = random.new(u64(seed)), now = 0, flights = List<Modeled>()
   var ledger = Ledger.new(capacities.map(capacity => capacity))
   var plain = Ledger.new(capacities.map(capacity => capacity))  // Here all ask for their leasts.
-  for _ in 0..80 {
+  for _ in 0..90 {
     name = "{rng.below(6)}"
     who = flights.find_where(flight => flight.name == name) else {
-      least = 1 + rng.below(3)
-      ask = Ask { least, demand: least + rng.below(3) * rng.below(5) }
-      expect ledger.open(name, ask, now + 1) and plain.open(name, exactly(least), now + 1)
-      flights.push(Modeled { name, ask, booking: Booking { ask, start: now + 1 } })
+      ask = any_ask(edit rng)
+      expect ledger.open(name, ask, now + 1) and plain.open(name, exactly(ask.least), now + 1)
+      flights.push(Modeled {
+        name,
+        asks: [(now + 1, ask)],
+        booking: Booking { ask, start: now + 1 },
+      })
+
       continue
     }
 
-    match rng.below(7) {
+    match rng.below(8) {
       0 => {
         ledger.close(name, now)
         plain.close(name, now)
@@ -123,6 +170,14 @@ fn share_at_random(seed: Int) {
         expect ledger.units(name, now)
           == List.filled_by(booking.slots.size, i => modeled_units(flights, who, booking.start + i))
       }
+      4 => {
+        ask = any_ask(edit rng)
+        ledger.change_ask(name, now, ask)
+        plain.change_ask(name, now, exactly(ask.least))
+        edit flight = flights[who]
+        flight.asks.push((flight.booking.first_open(now), ask))
+        flight.booking = flight.booking.revised(now, [])
+      }
       else => {
         rest = List.filled_by(rng.below(8), _ => any_slot(edit rng))
         expect ledger.revise(name, now, rest) == plain.revise(name, now, rest)
@@ -131,9 +186,13 @@ fn share_at_random(seed: Int) {
     }
 
     expect ledger.bookings.size == plain.bookings.size and flights.all(flight => {
-      ledger.bookings[flight.name] == flight.booking
-        and plain.bookings[flight.name]
-          == Booking { ..flight.booking, ask: exactly(flight.ask.least) }
+      (own, least) = (ledger.bookings[flight.name], plain.bookings[flight.name])
+      own.slots == least.slots == flight.booking.slots
+        and own.start == least.start == flight.booking.start
+        and every minute in own.start..own.end() + 2 {
+          own.ask_at(minute) == flight.ask_in(minute)
+            and least.ask_at(minute) == exactly(flight.ask_in(minute).least)
+        }
     })
   }
 }

@@ -7,7 +7,7 @@ import ./minutes { Minute }
 import ./network { BeamId, Capacity }
 import ./spare
 
-// A flight whose demand is more than its least.
+// A flight whose demand is more than its least, or once was.
 type Sharer {
   booking: Booking,
   now: Int,                     // The latest minute that its call has seen begin.
@@ -75,6 +75,22 @@ pub fn Shares.open(edit self, flight: Str, ask: Ask, start: Minute) {
 
   if ask.least == ask.demand { return }
   @sharers[flight] = Sharer { booking: Booking { ask, start }, now: start - 1 }
+}
+
+// Lets a flight that has only asked for its least take part in sharing. It goes where its call's
+// opening puts it, which is its place in `bookings`.
+pub fn Shares.admit(edit self, flight: Str, bookings: Map<Text, Booking>) {
+  if @sharers.has(flight) { return }
+  booking = bookings[flight]
+  extras: List<Capacity> = List.filled(booking.slots.size, 0)
+  @sharers[flight] = Sharer { booking, now: booking.start - 1, extras }
+
+  var ordered = Map<Text, Sharer>()
+  for name, _ in bookings {
+    if @sharers.swap_remove(name) is some(sharer) { ordered[name] = sharer }
+  }
+
+  @sharers = ordered
 }
 
 pub fn Shares.rebook(edit self, flight: Str, booking: Booking) {

@@ -1,7 +1,7 @@
 // The terms that the claims about shares use.
 part of shares
 
-// This is none for a flight that only asks for its least.
+// This is none for a flight that has only ever asked for its least.
 pub spec fn Shares.booking_of(self, flight: Str) -> Booking? { @sharers.get(flight)?.booking }
 
 // The units that a flight has beyond its least.
