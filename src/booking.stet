@@ -4,7 +4,8 @@ import ./network { BeamId }
 
 pub type Demand = Int where 1 <= it <= network.max_units
 
-pub data Ask { least: Demand, demand: Demand } where least <= demand
+pub data Ask { least: Demand, demand: Demand }
+  where least <= demand, "least can't be more than demand"
 
 pub spec fn Ask.most_extra(self) -> Int { @demand - @least }
 

@@ -151,6 +151,21 @@ pub fn Flight.revise(edit self, network: Network, news: News, clock: Moment) use
   @book(@best_rest(network, @booking()))
 }
 
+// Plans the rest of the flight again, with a new demand and least.
+pub fn Flight.change_ask(edit self, network: Network, ask: Ask, clock: Moment) uses Bookings {
+  claim @now == max(old @now, clock)
+
+  // It says nothing of where the flight is.
+  claim identical(@course, old @course) and @stale_before == old @stale_before
+
+  @now = max(@now, clock)
+
+  // No minute from here on can ever be flown, and a booking mustn't grow past the horizon.
+  if @now >= @latest_arrival { return }
+  Bookings.change_ask(@name, @minute(), ask)
+  @book(@best_rest(network, @booking()))
+}
+
 // Takes up capacity that other flights have freed, but only if that wins back a lost minute.
 // Returns whether the plan changed.
 pub fn Flight.improve(edit self, network: Network, clock: Moment) -> Bool uses Bookings {

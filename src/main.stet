@@ -20,9 +20,12 @@ data Options is cli.Cli {
 // A flight's booking is only changed by its own Flight, whose methods say how.
 claim never uses Bookings.open except [flight.Flight.open]
 
+claim never uses Bookings.change_ask except [flight.Flight.change_ask]
+
 claim never uses Bookings.revise except [
   flight.Flight.open,
   flight.Flight.revise,
+  flight.Flight.change_ask,
   flight.Flight.improve,
 ]
 

@@ -15,7 +15,14 @@ pub type FlightName = Text
 
 pub type DelayMinutes = Int where 1 <= it <= flight.horizon_minutes
 
-pub type Request = open(Open) | delay(Delay) | divert(Divert) | position(Waypoint) | end
+pub type Request =
+  | open(Open)
+  | delay(Delay)
+  | divert(Divert)
+  | position(Waypoint)
+  | demand(Ask)
+  | end
+
 pub Request is Json { tag = :member("type") }
 
 pub data Open {

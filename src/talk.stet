@@ -4,6 +4,7 @@ import tasks
 import server/auth_throttle
 import server/config
 import server/listener
+import ./booking { Ask }
 import ./flight { Flight, News, Rejection }
 import ./ledger { Bookings }
 import ./minutes { Minute }
@@ -32,7 +33,7 @@ pub const options: listener.Options = listener.Options {
 
 type Call {
   flight: Flight,
-  has_units: Bool,  // A call is only told its units if its `open` gave a least.
+  has_units: Bool,  // A call is only told its units once it has given a least.
   sent_units: List<Int> = [],
   checked_in: Minute,  // The minute in which `sent_units` was last compared with the ledger.
 }
@@ -211,10 +212,19 @@ fn answer(edit connection: listener.Connection, network: Network, edit call: Cal
     :delay(delay) => :delay(1m * delay.minutes)
     :divert(divert) => :diversion(divert.route.map(waypoint => waypoint.on_earth()))
     :position(report) => :position(report.on_earth())
+    :demand(ask) => return change_demand(network, edit call, ask)
     :end => return :ended
   }
 
   or_refuse(() => call.flight.revise(network, news, Clock.now()))
+  :plan(current_plan(network, edit call))
+}
+
+fn change_demand(network: Network, edit call: Call, ask: Ask) -> Reply {
+  now = Clock.now()
+  call.flight.change_ask(network, ask, now)
+  call.has_units = true
+  call.checked_in = minutes.containing(now)
   :plan(current_plan(network, edit call))
 }
 
