@@ -445,3 +445,16 @@ test "odd news is either refused and changes nothing, or planned by the rules"
 
   expect refused > 500 and planned > 500
 }
+
+test "a demand doesn't make a booking grow past the horizon, however long the call has lasted"
+    with Bookings = Ledger.new(List.filled(4, capacity)) {
+  network = equator_beams(longitudes, capacity)
+  route = Route.new([waypoint(105.0, 0.0), waypoint(150.0, 9.0)])
+  var flight = Flight.open(network, "old", exactly(1), route, at(100.5))
+  was = flight.booking()
+  for age in [72h - 1us, 72h, 73h, 24h * 365] {
+    flight.change_ask(network, exactly(2), at(100.5) + age)
+    expect flight.booking().slots.size <= horizon_minutes
+    expect flight.booking().slots[..was.slots.size] == was.slots
+  }
+}

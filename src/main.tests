@@ -1204,6 +1204,78 @@ test "a demand says nothing of where the flight is" with scenarios {
   })
 }
 
+test "a demand leaves the handover under way as it was, whether or not its least would fit"
+    with scenarios {
+  (demand, least, rest) = each(
+    (1, 1, "09:16-10:04 middle 1"),
+    (8, 3, "09:16-10:04 middle 6"),
+    (7, 7, "09:17-09:22 west 7"),  // Middle can never carry this.
+  )
+
+  with_sharing(() => {
+    _ = send("a", open_sharing("A", 4, 2))
+    wait_until("09:14", 30s)
+    expect send("a", ask_for(demand, least))[..3]
+      == ["09:01-09:14 west 4", "09:14-09:16 west>middle 2", rest]
+
+    // The handover still holds just the old least.
+    expect send("b", open_sharing("B", 10, 1, parked_at(0.0)))[0].ends_with("west 8")
+  })
+}
+
+test "a call that opened with no least gets updates once it has sent a demand" with scenarios {
+  with_sharing(() => {
+    _ = send("p", open("P", 2, parked_at(7.0)))
+    wait_until("09:05", 10s)
+    expect send("p", ask_for(6, 1)) == ["09:01-09:06 middle 2", "09:06-10:00 middle 6"]
+    _ = send("q", open("Q", 2, parked_at(7.0)))
+    wait_until("09:05", 59s)
+    expect sent_to("p") == []
+    wait_until("09:06")
+    expect sent_to("p") == update(["09:01-09:06 middle 2", "09:06-10:00 middle 4"])
+    expect send("p", delay(5))
+      == ["09:01-09:06 middle 2", "09:06-10:00 middle 4", "10:00-10:05 middle 6"]
+  })
+}
+
+test "a demand keeps the earliest arrival, and doesn't let an old position in" with scenarios {
+  with_server(() => {
+    _ = open_and_delay("a")
+    expect end_of(send("a", ask_for(3, 1))) == "11:10 east 3"
+    expect send("a", position("09:09", 2.66)) == ["error bad_position"]
+    expect end_of(report("a", "09:12", 3.08)) == "11:10 east 3"
+  })
+}
+
+test "a demand that's sent after the arrival holds if the flight turns out to be late"
+    with scenarios {
+  with_sharing(() => {
+    _ = send("p", open("P", 2, parked_at(7.0)))
+    wait_until("11:30", 10s)
+    expect send("p", ask_for(5, 3)) == ["09:01-10:00 middle 2"]
+    expect send("p", delay(120))
+      == ["09:01-10:00 middle 2", "11:31-12:00 middle 5", "lost 11:30-11:31 switching"]
+  })
+}
+
+test "setting the clock back doesn't let a demand change the past" with scenarios {
+  with_sharing(() => {
+    _ = send("p", open_sharing("P", 6, 1, parked_at(7.0)))
+    wait_until("09:30", 10s)
+    move_clock(-15m)
+    expect send("p", ask_for(2, 2)) == ["09:01-09:31 middle 6", "09:31-10:00 middle 2"]
+  })
+}
+
+test "of flights that raise their leasts at once, one gets the room" with scenarios {
+  with_sharing(() => {
+    for i in 0..3 { _ = send("call-{i}", open("F{i}", 2, parked_at(0.0))) }
+    plans = simulate(only: [], () => tasks.map_index(3, i => send("call-{i}", ask_for(6, 6))))
+    expect plans.count(plan => plan == ["09:01-10:00 west 6"]) == 1
+    expect plans.count(plan => plan == ["lost 09:01-10:00 no_capacity"]) == 2
+  })
+}
+
 data SentStep { from: Moment, until: Moment, beam: Text, handover_to: Text? = none, units: Int }
 data SentPlan is json.Json { steps: List<SentStep>, warnings: json.RawJson }
 
