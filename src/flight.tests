@@ -8,7 +8,7 @@ import ./ledger { Ledger }
 const longitudes = [0.0, 5.0, 7.0, 12.0]
 const capacity = 4
 
-type Action = open | close | delay | divert | report | improve | wait
+type Action = open | close | delay | divert | report | change_ask | improve | wait
 
 // What a flight was last told.
 data Told { booking: Booking, route: Route, outages: List<Outage> }
@@ -35,6 +35,10 @@ fn slot_of(booking: Booking, minute: Int) -> Slot {
   booking.slots.get(minute - booking.start) else :idle
 }
 
+fn least_of(booking: Booking, minute: Int) -> Int {
+  (booking.earlier_asks.get(minute - booking.start) else booking.ask).least
+}
+
 fn beams_of(slot: Slot) -> List<u16> {
   match slot {
     :idle => []
@@ -58,7 +62,7 @@ fn expect_not_overbooked(bookings: [Booking]) {
   for booking in bookings {
     for i, slot in booking.slots {
       for beam in beams_of(slot) {
-        loads.get_or_insert((beam, booking.start + i), 0) += booking.ask.least
+        loads.get_or_insert((beam, booking.start + i), 0) += least_of(booking, booking.start + i)
       }
     }
   }
@@ -96,6 +100,7 @@ fn expect_fair_revision(before: Booking, after: Told, now: Int) {
   last_settled = last_settled_in(before, now)
   for minute in before.start - 1..last_settled + 1 {
     expect slot_of(after.booking, minute) == slot_of(before, minute)
+    expect minute < before.start or least_of(after.booking, minute) == least_of(before, minute)
   }
 
   for minute in last_settled + 1..after.booking.end() {
@@ -115,12 +120,12 @@ fn beams_over(route: Route, minute: Int) -> List<u16> {
 fn usable_beams(told: Told, others: [Booking], minute: Int) -> List<u16> {
   beams_over(told.route, minute).filter(beam => {
     load = others.sum(other => if beams_of(slot_of(other, minute)).has(beam) {
-      other.ask.least
+      least_of(other, minute)
     } else {
       0
     })
 
-    load + told.booking.ask.least <= capacity
+    load + least_of(told.booking, minute) <= capacity
   })
 }
 
@@ -195,7 +200,7 @@ fn scores_of(told: Told, others: [Booking], now: Int, length: Int) -> (Score, Sc
 
 fn fly_at_random(network: Network, seed: Int) {
   var rng = random.new(u64(seed)), now = 100.0, flights: List<Flight?> = [none, none, none]
-  for _ in 0..60 {
+  for _ in 0..70 {
     who = rng.below(3)
     before = flights.map(flight => flight?.booking())
     others = (before[..who] + before[who + 1..]).filter_map(booking => booking)
@@ -212,6 +217,10 @@ fn fly_at_random(network: Network, seed: Int) {
       :wait => now += rng.float() * 6.0
       :improve => if edit flights[who] is some(flight) {
         is_replanned = improve(edit flight, network, others, now)
+      }
+      :change_ask => if edit flights[who] is some(flight) {
+        change_least(edit flight, network, 1 + rng.below(capacity), now)
+        is_replanned = true
       }
       :delay | :divert | :report => if edit flights[who] is some(flight) {
         flight.revise(network, any_news(edit rng, action, now), at(now))
@@ -243,6 +252,23 @@ fn any_news(edit rng: random.Rng, action: Action, now: F64) -> News {
     else => :position(any_waypoint(edit rng, now))
   }
 }
+
+fn change_least(edit flight: Flight, network: Network, least: Int, now: F64) {
+  flight.keep_time(at(now))
+  (was, course, stale_before) = (flight.told(network), copy flight.course, flight.stale_before)
+  flight.change_ask(network, exactly(least), at(now))
+  expect flight.course == course and flight.stale_before == stale_before
+
+  told = flight.told(network)
+  for minute in last_settled_in(was.booking, flight.minute()) + 1..told.booking.end() {
+    expect least_of(told.booking, minute) == least
+  }
+
+  // A least that's no larger costs no service.
+  expect least > was.booking.ask.least or told.lost_minutes() <= was.lost_minutes()
+}
+
+fn Told.lost_minutes(self) -> Int { @outages.sum(outage => outage.until - outage.from) }
 
 // A silent flight's plan changes exactly when it can win back a minute.
 fn improve(edit flight: Flight, network: Network, others: [Booking], now: F64) -> Bool {

@@ -1279,11 +1279,13 @@ test "of flights that raise their leasts at once, one gets the room" with scenar
 data SentStep { from: Moment, until: Moment, beam: Text, handover_to: Text? = none, units: Int }
 data SentPlan is json.Json { steps: List<SentStep>, warnings: json.RawJson }
 
+// A demand and a least, and the first minute that they're for.
+data Asked { from: Moment, demand: Int, least: Int }
+
 // A caller knows only what it has been sent. `had` has its units in each minute, as that began.
 data Caller {
   name: Text,
-  demand: Int,
-  least: Int,
+  asks: List<Asked>,
   steps: List<SentStep> = [],
   had: Map<Moment, Int?> = Map(),
 }
@@ -1320,7 +1322,8 @@ fn expect_fair_shares(callers: [Caller], minute: Moment) {
   for (beam, capacity) in [("west", 10), ("middle", 6), ("east", 10)] {
     on_beam = callers.filter(caller => caller.beams_at(minute).has(beam))
     asks = on_beam.map(caller => {
-      (if caller.beams_at(minute).size == 1 { caller.demand } else { caller.least }, caller.least)
+      ask = caller.asks.last_where(ask => ask.from <= minute) else panic("it hadn't opened")
+      (if caller.beams_at(minute).size == 1 { ask.demand } else { ask.least }, ask.least)
     })
 
     units = on_beam.filter_map(caller => caller.step_at(minute)?.units)
@@ -1330,6 +1333,17 @@ fn expect_fair_shares(callers: [Caller], minute: Moment) {
 
 fn any_route(edit rng: random.Rng, minute: Int) -> List<Stop> {
   [-5, 10, 25].map(offset => stop("09:{(minute + 5 + offset).zero_pad(2)}", rng.float() * 14.0))
+}
+
+fn any_ask(edit rng: random.Rng, from: Moment, asks_for_more: Bool) -> Asked {
+  (least, more) = (1 + rng.below(3), rng.below(6))
+  Asked { from, least, demand: least + if asks_for_more { more } else { 0 } }
+}
+
+// The next minute, or the end of the handover that's under way.
+fn Caller.first_open_minute(self) -> Moment {
+  if @step_at(Clock.now()) is some(step) and step.handover_to is not none { return step.until }
+  Clock.now().round_down(1m) + 1m
 }
 
 // Flies random calls for 20 minutes, and checks their units as each minute begins. Returns all that
@@ -1342,21 +1356,28 @@ fn fly_sharing(seed: Int, asks_for_more: Bool) -> List<Text> {
       wait_until("09:{minute.zero_pad(2)}", 1s * second)
       who = rng.below(7)
       if who >= callers.size {
-        (name, least, more) = ("{minute}-{second}", 1 + rng.below(3), rng.below(6))
-        var caller = Caller { name, least, demand: least + if asks_for_more { more } else { 0 } }
+        (name, ask) = ("{minute}-{second}", any_ask(edit rng, Clock.now(), asks_for_more))
+        var caller = Caller { name, asks: [ask] }
         log.push(
           caller.exchange(
-            open_sharing(name, caller.demand, least, any_route(edit rng, minute)) + "\n"
+            open_sharing(name, ask.demand, ask.least, any_route(edit rng, minute)) + "\n"
           )
         )
         callers.push(caller)
         continue
       }
 
-      match rng.below(3) {
+      match rng.below(4) {
         0 => close(callers.remove(who).name)
         1 => log.push(callers[who].exchange(delay(1 + rng.below(5)) + "\n"))
-        else => log.push(callers[who].exchange(divert(any_route(edit rng, minute)) + "\n"))
+        2 => log.push(callers[who].exchange(divert(any_route(edit rng, minute)) + "\n"))
+        else => {
+          edit caller = callers[who]
+          _ = caller.exchange("")
+          ask = any_ask(edit rng, caller.first_open_minute(), asks_for_more)
+          caller.asks.push(ask)
+          log.push(caller.exchange(ask_for(ask.demand, ask.least) + "\n"))
+        }
       }
     }
 
@@ -1377,7 +1398,7 @@ fn fly_sharing(seed: Int, asks_for_more: Bool) -> List<Text> {
 
 test "random calls know their shares as each minute begins, and sharing costs none of them service"
     with scenarios {
-  seed = each(0..8)
+  seed = each(0..12)
   var logs = List<List<Text>>()
   for asks_for_more in [true, false] {
     with_server(() => logs.push(fly_sharing(seed, asks_for_more)))
