@@ -1,7 +1,7 @@
 // Runs the built server on real sockets with the most beams that it allows. Hundreds of flights
 // open at once and compete for the same beams, and then the longest route is planned. Then a
 // caller stops reading, and resets its call. Then calls fill a server that has little memory. Last,
-// long flights share a beam of a billion units.
+// long flights share a beam of a billion units, and one of them changes its demand.
 import error
 import exec
 import io
@@ -71,6 +71,15 @@ fn read_line(call: net.Conn) -> List<u8> {
   line
 }
 
+fn change_demand(call: net.Conn, units: Int, least: Int) -> Plan {
+  request = json.object().put("type", "demand").put("demand", units).put("least", least)
+  call.add("{request.finish()}\n")
+  loop {
+    line = read_line(call)
+    if not line.contains(`"type":"update"`) { return json.decode<Plan>(line) }
+  }
+}
+
 fn check_crowd(port: net.Port) {
   route = route_of(240, 45.0)
   calls = List.filled_by(400, i => open_call(port, "F{i}", route))
@@ -100,8 +109,14 @@ fn check_crowd(port: net.Port) {
 }
 
 fn check_longest_route(port: net.Port) {
-  plan = json.decode<Plan>(read_line(open_call(port, "long", route_of(71 * 60, 0.0))))
+  call = open_call(port, "long", route_of(71 * 60, 0.0))
+  plan = json.decode<Plan>(read_line(call))
   if plan.steps.is_empty() or not plan.warnings.is_empty() { panic("the long route has gaps") }
+
+  shared = change_demand(call, billion, 1)
+  if not shared.warnings.is_empty() or shared.steps.first()?.units != capacity {
+    panic("the long route didn't get its new demand")
+  }
 }
 
 // Each flight here takes the whole of a beam, so two get the same plan only if the first is gone.
@@ -176,6 +191,11 @@ fn check_largest_share(port: net.Port) {
     if Clock.monotonic() - began > 1s { panic("an open took over a second") }
     if plan.steps.map(step => step.units) != [units] { panic("a flight didn't get its share") }
   }
+
+  asked = Clock.monotonic()
+  changed = change_demand(calls[0], billion, billion - 2)
+  if Clock.monotonic() - asked > 1s { panic("a demand took over a second") }
+  if changed.steps.map(step => step.units) != [billion - 2] { panic("a least wasn't raised") }
 }
 
 fn with_server(memory_limit: Str?, checks: fn(net.Port) fails error.Error | json.Error) {
