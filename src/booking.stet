@@ -66,6 +66,10 @@ pub spec fn Booking.differs_on(self, other: Booking, beam: BeamId, minute: Int) 
     and (@slot_at(minute).holds(beam) or other.slot_at(minute).holds(beam))
 }
 
+pub spec fn Booking.wants_only_its_least(self) -> Bool {
+  every minute: Int { @ask_at(minute).most_extra() == 0 }
+}
+
 // Whether this booking asks for what `was` did, in each minute in which it holds a beam.
 pub spec fn Booking.keeps_asks_of(self, was: Booking) -> Bool {
   every minute: Int {

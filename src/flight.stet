@@ -158,6 +158,20 @@ pub fn Flight.change_ask(edit self, network: Network, ask: Ask, clock: Moment) u
   // It says nothing of where the flight is.
   claim identical(@course, old @course) and @stale_before == old @stale_before
 
+  // The ledger is given the new ask, and then the best plan for it.
+  spec minute_now = minutes.containing(max(old @now, clock))
+  claim before Bookings.change_ask(name, minute, asked) {
+    name == old @name and minute == minute_now and asked == ask
+  }
+
+  claim before Bookings.revise(name, minute, _) {
+    name == old @name and minute == minute_now and Bookings.change_ask called
+  }
+
+  claim (@now < @latest_arrival) == Bookings.change_ask called
+  claim if @now < @latest_arrival { @is_booked_inside(network) }
+  claim if @now < @latest_arrival { @is_booked_best(network) } except [Bookings.revise]
+
   @now = max(@now, clock)
 
   // No minute from here on can ever be flown, and a booking mustn't grow past the horizon.

@@ -47,18 +47,19 @@ pub type Ledger {
     }
   }
 
-  claim follows(@shares, @bookings)
+  claim @shares.follows(@bookings)
 
   // Every flight that wants more than its least takes part in sharing.
   claim every flight: Text {
     if @bookings.get(flight) is some(own) and @shares.booking_of(flight) is none {
-      every minute: Int { own.ask_at(minute).most_extra() == 0 }
+      own.wants_only_its_least()
     }
   }
 
   claim every minute: Int {
     if @shares.has_begun(minute) { minute <= @latest }
   }
+  claim every _, own in @bookings { own.start - 1 <= @latest }
   claim every beam: BeamId, minute: Int {
     if @freed.has((beam, minute)) { minute > @freed_in }
   }
@@ -66,13 +67,6 @@ pub type Ledger {
 
 spec fn booked(bookings: Map<Text, Booking>, beam: BeamId, minute: Int) -> Int {
   bookings.values().sum(booking => booking.units(beam, minute))
-}
-
-// Whether each flight that shares is open, and shares by its own booking.
-spec fn follows(shares: Shares, bookings: Map<Text, Booking>) -> Bool {
-  every flight: Text {
-    shares.booking_of(flight) is none or identical(shares.booking_of(flight), bookings.get(flight))
-  }
 }
 
 spec fn has_minute(places: Set<(BeamId, Int)>, minute: Int) -> Bool {
@@ -182,6 +176,15 @@ pub fn Ledger.change_ask(edit self, flight: Str, now: Minute, ask: Ask) {
       or @shares.extra_of(any_flight, minute) == (old @shares).extra_of(any_flight, minute)
   }
 
+  // Unless its least is larger, there's still room for it on every beam that it held.
+  claim if (old @bookings).get(flight) is some(was) {
+    every beam: BeamId, minute: Int {
+      if was.slot_at(minute).holds(beam) and minute >= was.first_open(now) {
+        ask.least > was.ask_at(minute).least or @has_room(flight, beam, minute)
+      }
+    }
+  }
+
   was = @bookings.get(flight) else return
   settled = was.asking(now, ask)
   if ask.least < ask.demand { @shares.admit(flight, @bookings) }
@@ -189,6 +192,29 @@ pub fn Ledger.change_ask(edit self, flight: Str, now: Minute, ask: Ask) {
 }
 
 fn Ledger.rebook(edit self, flight: Str, now: Minute, revised: Booking) {
+  proved require @bookings.get(flight) is some(own)
+    and revised.start == own.start
+    and revised.keeps_asks_of(own)
+    and every minute: Int {
+      minute > now or revised.slot_at(minute) == own.slot_at(minute)
+    }
+
+  proved require every beam: BeamId, minute: Int {
+    if revised.slot_at(minute).holds(beam) { @has_room(flight, beam, minute) }
+  }
+
+  proved require @shares.booking_of(flight) is not none or revised.wants_only_its_least()
+  claim never panics
+  claim @bookings.get(flight) == revised
+  claim every other: Text {
+    other == flight or @bookings.get(other) == (old @bookings).get(other)
+  }
+
+  claim every any_flight: Text, minute: Int {
+    minute > now
+      or @shares.extra_of(any_flight, minute) == (old @shares).extra_of(any_flight, minute)
+  }
+
   was = @bookings[flight]
   var changed = Set<(BeamId, Int)>()
   if not @shares.is_empty() { add_changes(edit changed, was, revised, now) }
@@ -317,7 +343,7 @@ fn share_out(
   loads: Loads,
   bookings: ProofOnly<Map<Text, Booking>>,
 ) {
-  proved require follows(shares, bookings)
+  proved require shares.follows(bookings)
   proved require every beam: BeamId, minute: Int {
     loads.of(beam, minute) == booked(bookings, beam, minute) <= capacity_of(capacities, beam)
   }

@@ -80,17 +80,48 @@ pub fn Shares.open(edit self, flight: Str, ask: Ask, start: Minute) {
 // Lets a flight that has only asked for its least take part in sharing. It goes where its call's
 // opening puts it, which is its place in `bookings`.
 pub fn Shares.admit(edit self, flight: Str, bookings: Map<Text, Booking>) {
+  proved require bookings.has(flight) and @follows(bookings)
+  proved require @booking_of(flight) is not none or bookings[flight].wants_only_its_least()
+  claim never panics
+  claim identical(@booking_of(flight), bookings.get(flight))
+  claim every other: Text {
+    other == flight or identical(@booking_of(other), (old self).booking_of(other))
+  }
+
+  claim every other: Text, minute: Int {
+    @extra_of(other, minute) == (old self).extra_of(other, minute)
+  }
+
+  claim every minute: Int {
+    if @has_begun(minute) {
+      (old self).has_begun(minute) or minute < bookings[flight].start
+    }
+  }
+
+  claim every beam: BeamId, minute: Int { @agrees_on(old self, beam, minute) }
+
   if @sharers.has(flight) { return }
   booking = bookings[flight]
   extras: List<Capacity> = List.filled(booking.slots.size, 0)
   @sharers[flight] = Sharer { booking, now: booking.start - 1, extras }
 
+  spec all = @sharers
   var ordered = Map<Text, Sharer>()
   for name, _ in bookings {
+    invariant every other: Text {
+      is_moved = bookings.has(other) and not _rest.has(other)
+      identical(ordered.get(other), if is_moved { all.get(other) } else { none })
+        and identical(@sharers.get(other), if is_moved { none } else { all.get(other) })
+    }
+
     if @sharers.swap_remove(name) is some(sharer) { ordered[name] = sharer }
   }
 
   @sharers = ordered
+  prove every beam: BeamId, minute: Int { @agrees_on(old self, beam, minute) } by {
+    order_leaves_the_sum(@sharers, all, sharer => sharer.extra_on(beam, minute))
+    order_leaves_the_sum(@sharers, all, sharer => sharer.wanted_on(beam, minute))
+  }
 }
 
 pub fn Shares.rebook(edit self, flight: Str, booking: Booking) {

@@ -4,6 +4,13 @@ part of shares
 // This is none for a flight that has only ever asked for its least.
 pub spec fn Shares.booking_of(self, flight: Str) -> Booking? { @sharers.get(flight)?.booking }
 
+// Whether each flight that shares is open, and shares by its own booking.
+pub spec fn Shares.follows(self, bookings: Map<Text, Booking>) -> Bool {
+  every flight: Text {
+    @booking_of(flight) is none or identical(@booking_of(flight), bookings.get(flight))
+  }
+}
+
 // The units that a flight has beyond its least.
 pub spec fn Shares.extra_of(self, flight: Str, minute: Int) -> Int {
   if @sharers.get(flight) is some(sharer) { sharer.extra_in(minute) } else { 0 }

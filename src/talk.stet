@@ -207,6 +207,16 @@ fn skip_line(
 }
 
 fn answer(edit connection: listener.Connection, network: Network, edit call: Call) -> Reply {
+  // A flight's ask is only changed to what a `demand` gave, and never by a line that's refused.
+  claim before Flight.change_ask(_, _, ask, _) { last protocol.parse returned :demand(ask) }
+  claim if fails {
+    Flight.change_ask never called and call.has_units == old call.has_units
+  }
+
+  // A `demand` that can be read is never refused, and from then on the call is told its units.
+  claim after protocol.parse(_) returned :demand(ask) { Flight.change_ask(_, _, ask, _) called }
+  claim if Flight.change_ask called { succeeds and result is :plan(_) and call.has_units }
+
   news: News = match protocol.parse(read_line(edit connection, network, edit call)) {
     :open(_) => fail Refusal { code: :already_open, message: "a call has one flight" }
     :delay(delay) => :delay(1m * delay.minutes)

@@ -26,6 +26,18 @@ proof fn sum_of_the_rest(
   sum_without(was.values(), at, f)
 }
 
+proof fn order_leaves_the_sum(
+  one: Map<Text, Sharer>,
+  other: Map<Text, Sharer>,
+  f: fn(Sharer) -> Int,
+) {
+  require every flight: Text { identical(one.get(flight), other.get(flight)) }
+  claim one.values().sum(f) == other.values().sum(f)
+
+  permutation_of_equal_maps(one, other)
+  permutation_sum(one.values(), other.values(), f)
+}
+
 pub proof fn nothing_on_an_unused_beam(shares: Shares, beam: BeamId, minute: Int) {
   require every flight: Text {
     if shares.booking_of(flight) is some(booking) { not booking.slot_at(minute).holds(beam) }
