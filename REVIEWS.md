@@ -76,3 +76,87 @@ Each of these was seen, follows README.md or NOTES.md, and could hurt a user.
   million blank lines held another call up for under 10 ms.
 
 A caller that vanishes couldn't be tried over loopback. Keepalive is on, with a timer of 100 s.
+
+## 2027-01-09, a second review, at 85c4a92
+This one looked where the first didn't, and found two more bugs. The first review's bug is still
+there. The examples use the same beams and conventions, unless they say otherwise.
+
+### Bug 1: a position from the gate brings a new route's departure forward
+**Input.** A flight opens with demand 4, on longitude 0 at 07:00, a stopover at 7 from 07:50 to
+08:45, and 14 at 09:35. It's still at its gate at 7, so the team sends a `divert` with its new
+route: 7 at 11:00 and 14 at 11:50. The flight then reports from the gate, at 7 at 09:00.
+
+**Right answer.** The plan that the `divert` got: middle until 11:24, a handover, and east until
+11:50. NOTES.md says that a position within 10 km of the route's start, before the flight is due to
+leave, doesn't bring the departure forward, and that this "includes a new route from the same
+airport, for a flight that's overdue or has turned back". A flight whose first route began at 7 did
+keep that plan.
+
+**What the program did.** It had the flight leave two hours early, with no warning: middle until
+09:24, a handover, and east until 09:50. A second position from the gate didn't put that right.
+- The flight was handed to east while it was on the ground, outside that beam.
+- Its real minutes were given up. Another flight with demand 4, parked at 7, then took middle from
+  10:30. When the first reported its departure at 11:00, it lost 11:00 to 11:18 to `no_capacity`.
+
+**It also happens to a flight that has turned back.** The route is 0 at 08:30 to 14 at 10:10. At
+09:00 the flight reports 4.2, and is diverted to 0 at 09:30. At 09:10 it reports 2.8, and is given a
+new route, 0 at 11:00 to 14 at 12:40. At 09:30 it reports from the gate at 0. The plan should still
+end at 12:40, as it does without the first `divert`, but it has the flight leave at once and end at
+11:10.
+
+Those were the real `main` on a simulated clock. Both show at once on the built server too. For the
+first, give the route as now − 125, − 75, − 15 and + 35 minutes, and the new one as + 120 and + 170.
+
+### Bug 2: when many calls end together, another flight's call is reset
+**Input.** On the built server, with no memory limit, 2,000 beams are spread evenly over the Earth,
+each with a radius of 493 km and a capacity of 1,000. 3,000 flights open with demand 4 and least 1.
+Each leaves a random place within two hours, and flies straight for 16 hours at 850 km/h. Half of
+the callers close their connections within one minute, as when a gateway restarts. The rest stay
+silent.
+
+**Right answer.** The other 1,500 calls stay open, and keep their bookings (NOTES.md, rule 5).
+README.md gives 3,000 calls and flights of 16 hours as sizes that it suits. It warns that this case
+is slow, but of resets only near the memory limit.
+
+**What the program did.** As the next minute began, it answered nobody for 11 s. Then one of the
+silent calls was reset, with no `error`, and its flight was no longer open. The log has "task
+stopped: it used its 10000 ms of processor time without waiting or yielding". The same happened with
+5,000 and 6,000 flights of eight hours, after about 20 s, and one call was lost each time. With
+3,000 of eight hours, it stopped for about 4 s and lost none. A slower machine would need fewer.
+
+### The first review's bug needs no delay
+A round trip only has to turn a little short of its waypoint. The route is 0 at 07:25, 14 at 09:05
+and 0 at 10:45. The flight keeps to it until 09:04, turns for home at 13.86, which is 16 km short,
+and reports its true position every minute. It was taken to be outbound from then on. Both handovers
+were missed, 09:36 to 09:39 and 10:26 to 10:29 were lost without notice, and on landing at 10:43 it
+was booked until 14:03. That was on a simulated clock.
+
+### For the owner to decide
+Each of these was seen on the built server, follows README.md or NOTES.md, and could hurt a user.
+The numbers go on from the first review's.
+
+10. **A caller that vanishes can lock its flight out for a quarter of an hour.** Its name and its
+    capacity were held for 195 s if it was sent nothing, and for 940 s if it was sent an `update`
+    meanwhile, as a flight that's sharing may be. Until then, opening it again gets `flight_in_use`.
+    This was tried with a filter on the caller's socket that dropped every packet.
+11. **An overdue flight that's given a new route is taken to be flying back to its airport.** One
+    that was 50 minutes overdue at 0, and had last reported from its gate, got a new route from 0 in
+    two hours. It was given middle for the next hour, with no warning, though its gate is outside
+    that beam. README.md advises a position before a `delay`, but not before a `divert`.
+12. **A flight that reaches its stopover early is taken to leave it early.** One that reported every
+    minute, and landed 20 minutes early for a stop of 100, had its onward leg booked 20 minutes
+    before the filed time.
+
+### What else was tried, with nothing found
+- 1,500 random flights that never double back, with turns, stopovers, the poles and the date line,
+  from 25 minutes early to 50 late. After 35,592 true positions, each flight's last plan was checked
+  against independent geometry. All were right but 27, whose flights were off schedule and still in
+  a stopover.
+- Beam files that were cut short, empty, doubled, misspelled, out of range, piped in or behind a
+  link, odd beam names, and bad `TOKENS`.
+- 2,200 strangers that each sent 250 KB of a line to a server with 256 MB. No open call was lost,
+  and a new one got in.
+- Requests sent on after a wrong token or an `end`, CRLF, a half-closed connection, lines that
+  straddled their writes for over three minutes, and 120 demands at once for a 69-hour flight.
+- A shutdown with 2,000 calls, half of them revising, in which all got `shutting_down`. A restart on
+  the same port, and README.md's example.
