@@ -1,10 +1,5 @@
 # Notes
 
-## Open questions
-- Should a `demand` apply to the rest of a handover that's under way? The ticket says "from the next
-  minute on", but SPEC.md leaves such a handover untouched (rule 3), and a larger least might not
-  fit in it (rule 1). So the handover keeps the old least, and the new numbers apply once it's over.
-
 ## What must always hold
 1. No beam is ever booked beyond its capacity, in any minute.
 2. A flight is only given service from a beam in minutes that it spends wholly inside that beam.
@@ -37,6 +32,7 @@
   booking stays. Those minutes don't count as service, and the call is warned with `left_beam`.
 - A beam carries all of a flight's least or none, and a least stays with the flight that booked it
   first. A `least` of null counts as left out, so it's refused in a `demand`.
+- A handover that's under way keeps its old least, and a `demand` applies from its end.
 - Rule 14 counts minutes. A `demand` gets the best plan, as any revision does, so a gap may move.
 - A flight that raises its least gives up the beams that are too full for it. Others may take that
   room before it lowers its least again.
