@@ -1406,3 +1406,65 @@ test "random calls know their shares as each minute begins, and sharing costs no
 
   expect logs[0] == logs[1]
 }
+
+fn time_at(minutes_past_nine: Int) -> Text {
+  "{(9 + minutes_past_nine / 60).zero_pad(2)}:{(minutes_past_nine % 60).zero_pad(2)}"
+}
+
+// Sends a position ten seconds after its time, and returns the reply without any update before it.
+fn report_late(connection: Str, time: Str, lon: F64) -> List<Text> {
+  wait_until(time, 10s)
+  _ = sent_to(connection)
+  send(connection, position(time, lon))
+}
+
+fn round_trip() -> List<Stop> {
+  [stop("07:10", 0.0), stop("08:50", 14.0), stop("10:30", 0.0)]
+}
+
+// The plan of a flight that's on east at 09:01, and flies to longitude 0.
+fn homeward_plan(arrival: Int) -> List<Text> {
+  [first, first_end, second, second_end, last] =
+    [76, 74, 26, 24, 0].map(before => time_at(arrival - before)) else panic("there are five")
+  [
+    "09:01-{first} east",
+    "{first}-{first_end} east>middle",
+    "{first_end}-{second} middle",
+    "{second}-{second_end} middle>west",
+    "{second_end}-{last} west",
+  ]
+}
+
+test "a round trip that's delayed on its way home stays on its way home" with scenarios {
+  with_sharing(() => {
+    _ = send("a", open("F", 4, round_trip()))
+    _ = send("a", position("09:00", 12.6))
+    expect send("a", delay(30)) == homeward_plan(120)
+    for minute in 1..30 { _ = report_late("a", time_at(minute), 12.6) }
+    for minute in 30..120 {
+      expect report_late("a", time_at(minute), 0.14 * F64(120 - minute)) == homeward_plan(120)
+    }
+  })
+}
+
+test "a round trip that turns short of its waypoint is followed home" with scenarios {
+  with_sharing(() => {
+    _ = send("a", open("F", 4, [stop("07:25", 0.0), stop("09:05", 14.0), stop("10:45", 0.0)]))
+    for minute in 0..=4 {
+      _ = report_late("a", time_at(minute), 13.3 + 0.14 * F64(minute))
+    }
+
+    for minute in 5..103 {
+      expect report_late("a", time_at(minute), 0.14 * F64(103 - minute)) == homeward_plan(103)
+    }
+  })
+}
+
+test "a late round trip that's first taken to be homeward is found to be outbound" with scenarios {
+  with_sharing(() => {
+    _ = send("a", open("F", 4, round_trip()))
+    expect send("a", position("09:00", 12.6)) == homeward_plan(90)
+    _ = report_late("a", "09:01", 12.74)
+    expect report_late("a", "09:02", 12.88) == homeward_plan(110)
+  })
+}
