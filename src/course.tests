@@ -246,3 +246,100 @@ test "a flight may report from its destination, or from beyond it" {
   expect eastbound().seen_at(waypoint(190.0, 10.0)).expected.arrival() == at(190.0) + 1s
   expect eastbound().seen_at(waypoint(210.0, 11.0)).expected.arrival() == at(217.0) + 25s
 }
+
+// The corners of routes that pass places twice, as longitudes and latitudes.
+const winding_shapes: List<List<(F64, F64)>> = [
+  [(0.0, 0.0), (6.0, 0.0), (0.0, 0.0)],                          // It goes there and back.
+  [(0.0, 0.0), (6.0, 0.0), (0.0, 0.4)],                          // It comes back a little aside.
+  [(0.0, 0.0), (4.0, 0.0), (0.0, 0.0), (4.0, 0.0), (0.0, 0.0)],  // It does that twice.
+  [(0.0, 0.0), (6.0, 0.0), (3.0, 3.0), (3.0, -3.0)],             // It crosses its own path.
+  [(0.0, 0.0), (4.0, 0.0), (2.0, 3.0), (0.0, 0.0), (4.0, 0.0)],  // It goes round, and on.
+]
+
+// The route is anywhere on Earth. It's flown at 15 km a minute from minute 0, and may have many
+// waypoints between its corners.
+fn any_winding_route(edit rng: random.Rng, shape: [(F64, F64)]) -> Route {
+  (east, north) = (rng.float() * 350.0 - 180.0, rng.float() * 120.0 - 60.0)
+  corners = shape.map(((longitude, latitude)) => Point.at(north + latitude, east + longitude))
+  pieces = rng.choice([1, 1, 3, 30]) else panic("no counts")
+  var waypoints: List<Waypoint> = [Waypoint { time: at(0.0), point: corners[0] }], minute = 0.0
+  for i in 1..corners.size {
+    for piece in 1..=pieces {
+      minute += corners[i - 1].km_to(corners[i]) / 15.0 / F64(pieces)
+      point = corners[i - 1].toward(corners[i], F64(piece) / F64(pieces))
+      waypoints.push(Waypoint { time: at(minute), point })
+    }
+  }
+
+  Route.new(waypoints)
+}
+
+// The flight has got as far as its route has it at minute `flown`, so the rest of that lies ahead.
+fn expect_rest_ahead(course: Course, now: F64, route: Route, flown: F64) {
+  for ahead in [0.0, 5.0, 15.0, 40.0, 70.0, 120.0] {
+    expect course.expected.position(at(now + ahead)).km_to(route.position(at(flown + ahead))) < 25.0
+  }
+}
+
+test "a flight is expected to fly the rest of its route, however it stops, slows or is delayed" {
+  var rng = random.new(1)
+  shape = winding_shapes[each(0..winding_shapes.size)]
+  for _ in 0..20 {
+    route = any_winding_route(edit rng, shape)
+    var flown = rng.float() * 50.0
+    var now = flown, course = Course.new(copy route)
+    while at(flown) < route.arrival() {
+      point = route.position(at(flown))
+      course = course.seen_at(Waypoint { time: at(now), point })
+      expect_rest_ahead(course, now, route, flown)
+
+      // It may not wait for as long as it said, or at all.
+      if rng.below(10) == 0 { course = course.delayed(1m * (1 + rng.below(200)), at(now)) }
+      if rng.below(5) == 0 {
+        now += F64(1 + rng.below(90))
+      } else {
+        now += 1.0
+        flown += 0.3 + rng.float()
+      }
+    }
+  }
+}
+
+test "a flight that turns short, or is first matched to the wrong leg, is soon on the right one" {
+  var rng = random.new(1)
+  for _ in 0..200 {
+    route = any_winding_route(edit rng, winding_shapes[0])
+    turn = (route.arrival() - route.departure()).float_seconds() / 120.0
+    (short, step) = (rng.float() * turn / 2.0, rng.choice([0.3, 1.0, 3.0]) else panic("no steps"))
+    var flown = rng.float() * turn / 2.0, now = rng.float() * 200.0, course = Course.new(copy route)
+    var straight = 0.0  // The minutes that it has flown since it first reported, or turned.
+    while flown < 2.0 * turn {
+      course = course.seen_at(Waypoint { time: at(now), point: route.position(at(flown)) })
+      if straight >= 2.0 * max(step, 1.0) { expect_rest_ahead(course, now, route, flown) }
+      (now, flown, straight) = (now + step, flown + step, straight + step)
+      if turn - short <= flown < turn { (flown, straight) = (2.0 * turn - flown, 0.0) }
+    }
+  }
+}
+
+test "a flight that keeps to its schedule is never moved, even if it turns between two positions" {
+  var rng = random.new(1)
+  shape = winding_shapes[each(0..winding_shapes.size)]
+  for _ in 0..100 {
+    route = any_winding_route(edit rng, shape)
+    longest = rng.choice([1.0, 10.0, 60.0]) else panic("no intervals")
+    var course = Course.new(copy route), now = rng.float() * longest
+    while at(now + 1.0) < route.arrival() {
+      point = route.position(at(now))
+      course = course.seen_at(Waypoint { time: at(now), point })
+
+      // Lateness is rounded to a second, and it takes at least a second to reach a waypoint.
+      expect route.arrival() - 500ms <= course.expected.arrival() <= route.arrival() + 1500ms
+
+      // A flight that's just where it last was is taken not to have moved.
+      while route.position(at(now)).km_to(point) < 1.5 and at(now) < route.arrival() {
+        now += rng.float() * longest
+      }
+    }
+  }
+}
