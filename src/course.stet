@@ -1,5 +1,6 @@
 // Where a flight is expected to go, and how delays, diversions and reported positions change that.
 import ./earth { Point }
+import ./passes { Place, Track }
 import ./route { Route, Waypoint }
 
 // A flight that's this near to the start of its route before its time hasn't left yet.
@@ -17,10 +18,17 @@ const km_per_minute_off_schedule = 1.0
 const hold_km = 25.0
 const hold_approach = 10m
 
+// A flight has kept its pace if it has moved at all since its last position, and has gained or lost
+// no more than half a minute and a tenth of the time between.
+const standstill_km = 1.0
+const pace_slack_minutes = 0.5
+const max_pace_error = 0.1
+
 pub type Course {
   filed: Route,  // The route as it was given, moved in time by all that has happened since.
   pub readonly expected: Route,  // The latest position, if there is one, and what's left to fly.
   start: Size = 0,  // The waypoint of `filed` that the flight sets out from. See `diverted`.
+  track: Track? = none,  // There's none until the flight has reported a position on this route.
 
   // The arrival that the last delay in the air gave. A wait for it is in `expected`, and not in
   // `filed`, so it has no part in matching positions.
@@ -45,7 +53,7 @@ pub fn Course.delayed(self, delay: Duration, now: Moment) -> Course {
     earliest_arrival = expected.arrival()
   }
 
-  Course { filed: @filed.shifted(delay), expected, start: @start, earliest_arrival }
+  Course { filed: @filed.shifted(delay), expected, start: @start, track: @track, earliest_arrival }
 }
 
 // Replaces the route. If a flight has departed and its new route begins in the future, it flies
@@ -73,20 +81,26 @@ pub fn Course.seen_at(self, report: Waypoint) -> Course {
 // The flight goes from a reported position to its next waypoint, and on from there at its filed
 // pace. So the position says how early or late it is, whatever was expected before.
 fn Course.flown_from(self, report: Waypoint) -> Course {
-  if @is_at_airport(report.point) and report.time < @filed.waypoints[@start].time {
-    if not @has_departed(report.time) { return self }
+  everywhere = places_on(@filed, report)
+  places = @on_its_pass(everywhere, report)
+  seen = passes.nearest(everywhere, report.point)
+  if @is_yet_to_leave(places, report) {
+    track = Track { next: 1, since: @filed.waypoints[@start].point, km_flown: 0.0 }
+    if not @has_departed(report.time) { return Course { ..self, track } }
 
     // It's sitting out a delay and has service, which depends on exactly where it is.
     filed = Route.new(copy @filed.waypoints[@start..])
-    return Course { filed, expected: Route.new([report] + filed.waypoints) }
+    return Course { filed, expected: Route.new([report] + filed.waypoints), track }
   }
 
-  if hold_near(@filed, report) is some(hold) {
-    ahead = @filed.waypoints[hold..].filter(waypoint => waypoint.time > report.time)
-    return Course { filed: @filed, expected: Route.new([report] + ahead), start: @start }
+  if places.first_where(place => is_in_hold(@filed, place, report)) is some(hold) {
+    ahead = @filed.waypoints[hold.next - 1..].filter(waypoint => waypoint.time > report.time)
+    track = Track.after(@track, hold, seen)
+    return Course { filed: @filed, expected: Route.new([report] + ahead), start: @start, track }
   }
 
-  (next, due) = place_on(@filed, report)
+  place = best_match(places, report)
+  (next, due) = (place.next, place.due)
   target = @filed.waypoints[next]
   km_left = report.point.km_to(target.point)
   time_left = if is_hold(@filed.waypoints[next - 1], target) {
@@ -98,7 +112,34 @@ fn Course.flown_from(self, report: Waypoint) -> Course {
   // A waypoint has to be later than the one before, even if the flight is exactly there.
   reached = report.time + max(time_left, 1s)
   filed = @filed.shifted(reached - target.time)
-  Course { filed, expected: Route.new([report] + filed.waypoints[next..]), start: @start }
+  expected = Route.new([report] + filed.waypoints[next..])
+  Course { filed, expected, start: @start, track: Track.after(@track, place, seen) }
+}
+
+// Where the route passes a place twice, the way that the flight has moved says which is meant.
+fn Course.on_its_pass(self, places: [Place], report: Waypoint) -> List<Place> {
+  track = @track else return copy places
+  scheduled = best_match(places, report)
+
+  // Two positions with a turn between them don't show the way.
+  if scheduled.next > track.next and @has_kept_pace(scheduled, report) { return copy places }
+  track.pass_among(places, scheduled, report.point)
+}
+
+fn Course.has_kept_pace(self, place: Place, report: Waypoint) -> Bool {
+  last = @expected.waypoints[0]
+  last.point.km_to(report.point) > standstill_km
+    and minutes_apart(place.due, report)
+      <= pace_slack_minutes + minutes_apart(last, report) * max_pace_error
+}
+
+// A flight that has come back round to its airport isn't waiting to leave it.
+fn Course.is_yet_to_leave(self, places: [Place], report: Waypoint) -> Bool {
+  gate = @filed.waypoints[@start]
+  km_flown = @filed.waypoints[0].point.km_to(gate.point)
+  @is_at_airport(report.point)
+    and report.time < gate.time
+    and places.any(place => place.shares_pass(gate.point, km_flown))
 }
 
 // A hold is a leg that's so slow that a place says less than the time about how far along it is.
@@ -106,32 +147,34 @@ fn is_hold(from: Waypoint, to: Waypoint) -> Bool {
   from.point.km_to(to.point) <= minutes_apart(from, to) * km_per_minute_off_schedule
 }
 
-// If a report puts the flight in a hold, returns the index of the waypoint that begins it.
-fn hold_near(route: Route, report: Waypoint) -> Size? {
-  for i in 0..route.waypoints.size - 1 {
-    (from, to) = (route.waypoints[i], route.waypoints[i + 1])
-    if from.time - hold_approach <= report.time < to.time
-        and is_hold(from, to)
-        and scheduled_on_leg(from, to, report.time).point.km_to(report.point) <= hold_km {
-      return i
-    }
-  }
-
-  none
+fn is_in_hold(route: Route, place: Place, report: Waypoint) -> Bool {
+  (from, to) = (route.waypoints[place.next - 1], route.waypoints[place.next])
+  from.time - hold_approach <= report.time < to.time
+    and is_hold(from, to)
+    and place.due.point.km_to(report.point) <= hold_km
 }
 
-// Returns the place on the route that best matches a report, after the index of the next waypoint.
-fn place_on(route: Route, report: Waypoint) -> (Size, Waypoint) {
-  var places = List<(Size, Waypoint)>()
+// Returns the place on each leg that best matches a report.
+fn places_on(route: Route, report: Waypoint) -> List<Place> {
+  var places = List<Place>(), km_before = 0.0
   for next in 1..route.waypoints.size {
-    place = nearest_on_leg(route.waypoints[next - 1], route.waypoints[next], report)
+    (from, to) = (route.waypoints[next - 1], route.waypoints[next])
+    due = nearest_on_leg(from, to, report)
 
     // The end of a leg is left to the following one, so that the flight isn't sent back to it.
-    is_last = next == route.waypoints.size - 1
-    if is_last or place.time < route.waypoints[next].time { places.push((next, place)) }
+    if next == route.waypoints.size - 1 or due.time < to.time {
+      way = if is_hold(from, to) { none } else { from.point.way_to(to.point) }
+      places.push(Place { next, due, km_flown: km_before + from.point.km_to(due.point), way })
+    }
+
+    km_before += from.point.km_to(to.point)
   }
 
-  places.min_by(((_, place)) => mismatch_km(place, report)) else panic("the last leg has a place")
+  places
+}
+
+fn best_match(places: [Place], report: Waypoint) -> Place {
+  places.min_by(place => mismatch_km(place.due, report)) else panic("a route has a last leg")
 }
 
 fn nearest_on_leg(from: Waypoint, to: Waypoint, report: Waypoint) -> Waypoint {

@@ -310,7 +310,8 @@ test "a flight that turns short, or is first matched to the wrong leg, is soon o
   for _ in 0..200 {
     route = any_winding_route(edit rng, winding_shapes[0])
     turn = (route.arrival() - route.departure()).float_seconds() / 120.0
-    (short, step) = (rng.float() * turn / 2.0, rng.choice([0.3, 1.0, 3.0]) else panic("no steps"))
+    (short, step) =
+      (rng.float() * turn / 2.0, rng.choice([0.1, 0.3, 1.0, 3.0]) else panic("no steps"))
     var flown = rng.float() * turn / 2.0, now = rng.float() * 200.0, course = Course.new(copy route)
     var straight = 0.0  // The minutes that it has flown since it first reported, or turned.
     while flown < 2.0 * turn {
@@ -340,6 +341,89 @@ test "a flight that keeps to its schedule is never moved, even if it turns betwe
       while route.position(at(now)).km_to(point) < 1.5 and at(now) < route.arrival() {
         now += rng.float() * longest
       }
+    }
+  }
+}
+
+// It flies a degree in ten minutes, to longitude 10 and back.
+fn round_trip() -> Course {
+  Course.new(along_equator([(100.0, 0.0), (200.0, 10.0), (300.0, 0.0)]))
+}
+
+test "a flight hasn't turned until it has gone back over 10 km, in however many steps" {
+  var course = round_trip().seen_at(waypoint(250.0, 5.0)).delayed(120m, at(250.0))
+  for i, longitude in [5.03, 5.0, 5.04, 5.08] {
+    course = course.seen_at(waypoint(251.0 + F64(i), longitude))
+    expect course.is_at(261.0 + F64(i), longitude - 1.0)
+  }
+
+  expect course.seen_at(waypoint(255.0, 5.1)).is_at(265.0, 6.1)
+}
+
+test "a flight that strays to one side, or sets off the wrong way, stays on its leg" {
+  homeward = round_trip().seen_at(waypoint(250.0, 5.0)).delayed(120m, at(250.0))
+  aside = homeward.seen_at(waypoint(255.0, 5.01, 0.5))
+  expect aside.expected.waypoints.all(stop => not is_at(stop.point, 10.0))
+
+  var leaving = round_trip()
+  for i, longitude in [0.0, -0.14, -0.28, -0.14] {
+    leaving = leaving.seen_at(waypoint(110.0 + F64(i), longitude))
+    expect leaving.expected.arrival() >= at(310.0)
+  }
+}
+
+test "a round trip that has come home doesn't set out again, however long it was delayed" {
+  var course = round_trip().seen_at(waypoint(290.0, 1.0)).delayed(each(5m, 150m, 400m), at(290.0))
+  for i, longitude in [0.0, -0.2, 0.05, 0.0] {
+    course = course.seen_at(waypoint(300.0 + F64(i), longitude))
+    expect course.expected.waypoints[1..].all(stop => is_at(stop.point, 0.0))
+  }
+}
+
+test "a flight that's delayed after a stopover at its turn isn't sent back to it" {
+  route = along_equator([(0.0, 0.0), (100.0, 10.0), (140.0, 10.0), (240.0, 0.0)])
+  course = Course.new(route).seen_at(waypoint(145.0, 9.5)).delayed(1m * each(30, 50, 90), at(145.0))
+  expect course.seen_at(waypoint(146.0, 9.5)).is_at(156.0, 8.5)
+}
+
+test "a stopover that's flown over on the way home only holds the flight on its way out" {
+  route = along_equator([(0.0, 0.0), (50.0, 5.0), (90.0, 5.0), (140.0, 10.0), (240.0, 0.0)])
+  var circling = Course.new(copy route).seen_at(waypoint(45.0, 4.5))
+  for i, longitude in [5.0, 5.2, 5.0, 4.8, 5.0] {
+    circling = circling.seen_at(waypoint(50.0 + F64(i), longitude))
+    expect circling.expected.arrival() == at(240.0)
+  }
+
+  homeward = Course.new(route).seen_at(waypoint(189.0, 5.1)).delayed(120m, at(189.0))
+  expect homeward.seen_at(waypoint(190.0, 5.0)).is_at(200.0, 4.0)
+}
+
+test "the schedule decides the first position on a new route" {
+  course = round_trip().seen_at(waypoint(150.0, 5.0))
+  again = [waypoint(0.0, 0.0), waypoint(100.0, 10.0), waypoint(200.0, 0.0)]
+  expect course.diverted(again, at(150.0)).seen_at(waypoint(151.0, 5.0)).is_at(161.0, 4.0)
+}
+
+test "on a route that never doubles back, the way that a flight has moved changes nothing" {
+  var rng = random.new(1)
+  for _ in 0..200 {
+    // Each leg is a hold, or heads between northeast and southeast.
+    var waypoints: List<Waypoint> = [waypoint(0.0, 0.0)], east = 0.0, north = 0.0
+    for i in 1..=8 {
+      degrees = rng.choice([0.0, 0.1, 2.0]) else panic("no lengths")
+      (east, north) = (east + degrees, north + degrees * (rng.float() * 2.0 - 1.0))
+      waypoints.push(waypoint(15.0 * F64(i), east, north))
+    }
+
+    var course = Course.new(Route.new(waypoints)), now = 0.0
+    for _ in 0..20 {
+      now += rng.float() * 10.0
+      if rng.below(5) == 0 { course = course.delayed(1m * (1 + rng.below(60)), at(now)) }
+      on_route = course.filed.position(at(now + rng.float() * 40.0 - 20.0))
+      report = Waypoint { time: at(now), point: on_route.toward(within_km(edit rng, 900.0), 0.05) }
+      first = Course { ..course, track: none }.seen_at(report)
+      course = course.seen_at(report)
+      expect course.expected == first.expected
     }
   }
 }
