@@ -1468,3 +1468,72 @@ test "a late round trip that's first taken to be homeward is found to be outboun
     expect report_late("a", "09:02", 12.88) == homeward_plan(110)
   })
 }
+
+test "a flight that's stuck at its stopover keeps its new departure when it reports from the gate"
+    with scenarios {
+  route = [stop("07:00", 0.0), stop("07:50", 7.0), stop("08:45", 7.0), stop("09:35", 14.0)]
+  plan: List<Text> = ["09:01-11:24 middle", "11:24-11:26 middle>east", "11:26-11:50 east"]
+  with_sharing(() => {
+    _ = send("a", open("F", 4, route))
+    _ = send("a", divert([stop("11:00", 7.0), stop("11:50", 14.0)]))
+    expect send("a", position("09:00", 7.0)) == plan
+    expect report_late("a", "09:01", 7.0) == plan
+  })
+}
+
+fn leaving_at_eleven() -> List<Stop> { [stop("11:00", 0.0), stop("12:40", 14.0)] }
+
+// The plan for that route, once the flight's service has begun.
+const plan_from_the_gate: List<Text> = [
+  "09:01-11:24 west",
+  "11:24-11:26 west>middle",
+  "11:26-12:14 middle",
+  "12:14-12:16 middle>east",
+  "12:16-12:40 east",
+]
+
+test "a flight that has turned back keeps its new departure when it reports from the gate"
+    with scenarios {
+  with_sharing(() => {
+    _ = send("a", open("F", 4, [stop("08:30", 0.0), stop("10:10", 14.0)]))
+    _ = send("a", position("09:00", 4.2))
+    _ = send("a", divert([stop("09:30", 0.0)]))
+    _ = report_late("a", "09:10", 2.8)
+    _ = send("a", divert(leaving_at_eleven()))
+    expect report_late("a", "09:30", 0.0) == plan_from_the_gate
+  })
+}
+
+test "a position from just before a diversion puts an overdue flight at its gate" with scenarios {
+  with_sharing(() => {
+    _ = send("a", open("F", 4, [stop("08:00", 0.0), stop("09:40", 14.0)]))
+    _ = send("a", divert(leaving_at_eleven()))
+    expect send("a", position("09:00", 0.0)) == plan_from_the_gate
+  })
+}
+
+test "a position from the gate puts right a stray one" with scenarios {
+  with_sharing(() => {
+    _ = send("a", open("F", 4, leaving_at_eleven()))
+    expect end_of(send("a", position("09:00", -3.0))) == "11:03 east"
+    expect report_late("a", "09:25", 0.0) == plan_from_the_gate
+  })
+}
+
+test "a delay after a stray position still adds to the departure time" with scenarios {
+  with_sharing(() => {
+    _ = send("a", open("F", 4, leaving_at_eleven()))
+    _ = send("a", position("09:00", -3.0))
+    wait_until("09:10", 10s)
+    _ = send("a", delay(30))
+    expect end_of(report_late("a", "09:25", 0.0)) == "13:10 east"
+  })
+}
+
+test "a position from beyond the gate is still an early departure" with scenarios {
+  with_sharing(() => {
+    _ = send("a", open("F", 4, leaving_at_eleven()))
+    expect report_late("a", "10:51", 0.14).last_items(2)
+      == ["12:06-12:30 east", "lost 10:51-10:52 switching"]
+  })
+}
