@@ -427,3 +427,73 @@ test "on a route that never doubles back, the way that a flight has moved change
     }
   }
 }
+
+// It leaves from the first airport or from anywhere, and may come back there.
+fn any_new_route(edit rng: random.Rng, departure: Moment) -> Route {
+  gate = if rng.below(2) == 0 { Point.at(0.0, 0.0) } else { within_km(edit rng, 1000.0) }
+  points = [gate, within_km(edit rng, 1000.0), gate][..2 + rng.below(2)]
+  Route.new(List.filled_by(points.size, i => Waypoint {
+    time: departure + 1h * i,
+    point: points[i],
+  }))
+}
+
+// The model keeps the latest route, and moves it by the delays that come before its departure.
+test "until its departure time, a position from the gate has a flight wait, whatever came before" {
+  var rng = random.new(1), waits = 0
+  for _ in 0..500 {
+    var now = at(0.0), route = any_new_route(edit rng, now + 1m * (rng.below(200) - 100))
+    var course = Course.new(copy route), has_service = false, is_overdue_and_delayed = false
+    for _ in 0..15 {
+      now = now + 1m * (1 + rng.below(10))
+      has_service = has_service or now >= route.departure()
+      match rng.below(6) {
+        0 => {
+          delay = 1m * (1 + rng.below(60))
+          course = course.delayed(delay, now)
+          if now < route.departure() {
+            route = route.shifted(delay)
+          } else {
+            is_overdue_and_delayed = true
+          }
+        }
+        1 => {
+          if has_service and rng.below(2) == 0 {
+            landing = Waypoint { time: now + 30m, point: within_km(edit rng, 1000.0) }
+            course = course.diverted([landing], now)
+          }
+
+          route = any_new_route(edit rng, now + 1m * (1 + rng.below(100)))
+          course = course.diverted(route.waypoints, now)
+          is_overdue_and_delayed = false
+        }
+        2 => {
+          point = within_km(edit rng, 1000.0)
+          course = course.seen_at(Waypoint { time: now, point })
+          has_service = has_service or point.km_to(route.waypoints[0].point) > 10.0
+        }
+        else => {}
+      }
+
+      // The position may be a little older than the last news.
+      (time, gate) = (now - 1s * rng.below(60), route.waypoints[0])
+      if time >= gate.time or rng.below(2) == 0 { continue }
+      aside = within_km(edit rng, 2000.0)
+      point = gate.point.toward(aside, rng.float() * 9.9 / gate.point.km_to(aside))
+      course = course.seen_at(Waypoint { time, point })
+      waits += 1
+
+      expect (course.expected.departure() <= now) == has_service
+      for sample in [time, time + (gate.time - time) / 2, gate.time] {
+        expect course.expected.position(sample).km_to(gate.point) < 10.0
+      }
+
+      if is_overdue_and_delayed { continue }
+      for stop in route.waypoints {
+        expect course.expected.position(stop.time).km_to(stop.point) < 0.01
+      }
+    }
+  }
+
+  expect waits > 1000
+}
