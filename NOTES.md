@@ -28,6 +28,8 @@
 13. A call is told of every change to its units, at the latest as the first changed minute begins.
 14. A `demand` that doesn't raise the flight's least never costs it a minute of service.
 15. A refused `demand` changes nothing.
+16. A position from the gate at the start of a route never has the flight leave before its departure
+    time.
 
 ## Other rules
 - A handover lasts a set number of whole minutes, in which the flight is inside both beams and holds
@@ -70,10 +72,12 @@
 - A leg that's flown at 60 km/h or less is a hold, such as a stopover. A position within 25 km of
   it, from ten minutes before it begins until it ends, leaves the schedule as it is. One that's
   farther off makes it end later only if the flight can't get back in time.
-- A position within 10 km of the route's start, before the flight is due to leave, doesn't bring
-  the departure forward. That includes a new route from the same airport, for a flight that's
-  overdue or has turned back. Any other position overrides earlier delays, apart from the earliest
-  arrival. So send a hold along the way as a `divert`, with two waypoints at one place.
+- Whether a position is before the departure time goes by its own time, and not by when it's taken.
+- Past its departure time, a flight that's sitting out a delay at the start of its route isn't sent
+  off by a position within 10 km of there. That includes a new route from the same airport, and one
+  that began at a gate that it has reported from. Any other position then overrides earlier delays,
+  apart from the earliest arrival. So send a hold along the way as a `divert`, with two waypoints at
+  one place.
 - A position is refused if it's older than the last one, over a minute older than the last delay or
   diversion, over an hour old, or over a minute ahead of the server's clock. One that's less far
   ahead is taken as made now.

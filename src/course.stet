@@ -24,10 +24,25 @@ const standstill_km = 1.0
 const pace_slack_minutes = 0.5
 const max_pace_error = 0.1
 
+// When a flight is to leave on its latest route. No position changes this.
+pub type Departure {
+  pub readonly time: Moment,  // A delay only adds to this until it's reached.
+  route: Route,               // The route as it was given, moved by every delay.
+} where route.departure() >= time
+
+fn Departure.new(take route: Route) -> Departure { Departure { time: route.departure(), route } }
+
+pub spec fn Departure.gate(self) -> Point { @route.waypoints[0].point }
+
+fn Departure.delayed(self, delay: Duration, now: Moment) -> Departure {
+  Departure { time: if now < @time { @time + delay } else { @time }, route: @route.shifted(delay) }
+}
+
 pub type Course {
   filed: Route,  // The route as it was given, moved in time by all that has happened since.
   pub readonly expected: Route,  // The latest position, if there is one, and what's left to fly.
   start: Size = 0,  // The waypoint of `filed` that the flight sets out from. See `diverted`.
+  pub readonly departure: Departure? = none,  // A diversion to a single waypoint has none.
   track: Track? = none,  // There's none until the flight has reported a position on this route.
 
   // The arrival that the last delay in the air gave. A wait for it is in `expected`, and not in
@@ -36,7 +51,26 @@ pub type Course {
 }
   claim if @earliest_arrival is some(earliest) { @expected.arrival() >= earliest }
 
-pub fn Course.new(take route: Route) -> Course { Course { filed: route, expected: route } }
+pub fn Course.new(take route: Route) -> Course {
+  Course { filed: route, expected: route, departure: Departure(route) }
+}
+
+pub spec fn Course.leaves_from(self, gate: Waypoint) -> Bool {
+  @departure is some(departure)
+    and departure.time == gate.time
+    and identical(departure.gate(), gate.point)
+}
+
+// Whether the flight is to be at its gate at its departure time or later, and nowhere before that
+// but where it's `parked`.
+pub spec fn Course.stays_until(self, departure: Departure, parked: Point) -> Bool {
+  stops = @expected.waypoints
+  any i in 0..=1 {
+    identical(stops[i].point, departure.gate())
+      and stops[i].time >= departure.time
+      and (i == 0 or identical(stops[0].point, parked))
+  }
+}
 
 fn Course.has_departed(self, now: Moment) -> Bool { @expected.departure() <= now }
 
@@ -53,7 +87,8 @@ pub fn Course.delayed(self, delay: Duration, now: Moment) -> Course {
     earliest_arrival = expected.arrival()
   }
 
-  Course { filed: @filed.shifted(delay), expected, start: @start, track: @track, earliest_arrival }
+  departure = @departure?.delayed(delay, now)
+  Course { ..self, filed: @filed.shifted(delay), expected, departure, earliest_arrival }
 }
 
 // Replaces the route. If a flight has departed and its new route begins in the future, it flies
@@ -65,7 +100,8 @@ pub fn Course.diverted(self, waypoints: [Waypoint], now: Moment) -> Course {
 
     // If the new route sets out from the same airport, the flight may never have left it.
     start = if waypoints.size >= 2 and @is_at_airport(first.point) { 1 } else { 0 }
-    return Course { filed: route, expected: route, start }
+    departure = if waypoints.size >= 2 { Departure(Route.new(copy waypoints)) } else { none }
+    return Course { filed: route, expected: route, start, departure }
   }
 
   Course.new(Route.new(copy waypoints))
@@ -73,9 +109,26 @@ pub fn Course.diverted(self, waypoints: [Waypoint], now: Moment) -> Course {
 
 // A flight that a position brings in before its earliest arrival waits at its last waypoint.
 pub fn Course.seen_at(self, report: Waypoint) -> Course {
-  course = @flown_from(report)
+  course = Course { ..(@at_gate(report) else @flown_from(report)), departure: @departure }
   earliest = @earliest_arrival else return course
   Course { ..course, expected: course.expected.waiting_until(earliest), earliest_arrival: earliest }
+}
+
+// Until its departure time, a position from its gate puts a flight there, whatever came before.
+fn Course.at_gate(self, report: Waypoint) -> Course? {
+  Departure { time, route } = try @departure
+  if report.time >= time or report.point.km_to(route.waypoints[0].point) > airport_km {
+    return none
+  }
+
+  if @expected.departure() < route.departure() { return Course.waiting(report, route) }
+  Course { filed: route, expected: route, track: Track.at_start(route) }
+}
+
+// A flight that has service while it waits to leave needs it for exactly where it is.
+fn Course.waiting(report: Waypoint, take route: Route) -> Course {
+  expected = Route.new([report] + route.waypoints)
+  Course { filed: route, expected, track: Track.at_start(route) }
 }
 
 // The flight goes from a reported position to its next waypoint, and on from there at its filed
@@ -85,12 +138,10 @@ fn Course.flown_from(self, report: Waypoint) -> Course {
   places = @on_its_pass(everywhere, report)
   seen = passes.nearest(everywhere, report.point)
   if @is_yet_to_leave(places, report) {
-    track = Track { next: 1, since: @filed.waypoints[@start].point, km_flown: 0.0 }
-    if not @has_departed(report.time) { return Course { ..self, track } }
+    if not @has_departed(report.time) { return self }
 
-    // It's sitting out a delay and has service, which depends on exactly where it is.
-    filed = Route.new(copy @filed.waypoints[@start..])
-    return Course { filed, expected: Route.new([report] + filed.waypoints), track }
+    // It's overdue, and is sitting out a delay.
+    return Course.waiting(report, Route.new(copy @filed.waypoints[@start..]))
   }
 
   if places.first_where(place => is_in_hold(@filed, place, report)) is some(hold) {

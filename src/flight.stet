@@ -66,6 +66,7 @@ pub fn Flight.open(network: Network, name: Str, ask: Ask, take route: Route, now
     result.course.earliest_arrival is none and result.latest_arrival == now + 72h
   }
 
+  claim if succeeds { result.course.leaves_from(route.waypoints[0]) }
   claim succeeds == Bookings.open returned true
   claim if succeeds { result.is_booked_inside(network) }
   claim if succeeds { result.is_booked_best(network) } except [Bookings.revise]
@@ -122,6 +123,25 @@ pub fn Flight.revise(edit self, network: Network, news: News, clock: Moment) use
       }
       :position(_) => @course.earliest_arrival == (old @course).earliest_arrival
       :diversion(_) => @course.earliest_arrival is none
+    }
+  }
+
+  // The departure time is the latest route's first, plus the delays that came before it.
+  claim if succeeds {
+    match news {
+      :diversion(waypoints) => waypoints.size < 2 or @course.leaves_from(waypoints[0])
+      :delay(delay) => if (old @course).departure is some(was) {
+        time = if @now < was.time { was.time + delay } else { was.time }
+        @course.leaves_from(Waypoint { time, point: was.gate() })
+      }
+      :position(_) => identical(@course.departure, (old @course).departure)
+    }
+  }
+
+  // A position from the gate never has the flight leave before that time.
+  claim if succeeds and news is :position(report) and @course.departure is some(departure) {
+    if min(report.time, @now) < departure.time and report.point.km_to(departure.gate()) <= 10.0 {
+      @course.stays_until(departure, report.point)
     }
   }
 

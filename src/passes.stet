@@ -1,6 +1,6 @@
 // Where a route passes a place more than once, tells from a flight's positions which pass it's on.
 import ./earth { Point, Way }
-import ./route { Waypoint }
+import ./route { Route, Waypoint }
 
 // A flight that has gone no farther than this back along its route may only have taxied or strayed.
 const min_move_km = 10.0
@@ -36,6 +36,10 @@ pub data Track {
   // moves add up.
   since: Point,
   km_flown: F64,
+}
+
+pub fn Track.at_start(route: Route) -> Track {
+  Track { next: 1, since: route.waypoints[0].point, km_flown: 0.0 }
 }
 
 // `seen` is the point of the route that the flight is nearest to, on any leg. Moves are measured
