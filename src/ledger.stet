@@ -1,6 +1,9 @@
 // Every open flight's booking, the load that they put on each beam in each minute, and how what's
 // left is shared. All calls share one ledger and edit it in place, where a panic would end the
 // server, so each method that edits it has to claim that it never panics.
+//
+// A call is reset if one request keeps the processor too long. So no method may do more sharing
+// than its own flight's booking calls for, however much other calls have left undone.
 
 import ./booking { Ask, Booking, Slot }
 import ./minutes { Minute }
@@ -73,6 +76,19 @@ spec fn has_minute(places: Set<(BeamId, Int)>, minute: Int) -> Bool {
   any beam: BeamId { places.has((beam, minute)) }
 }
 
+spec fn Ledger.holds(self, flight: Str, beam: BeamId, minute: Int) -> Bool {
+  @bookings.get(flight) is some(own) and own.slot_at(minute).holds(beam)
+}
+
+// Whether every beam is shared as it was, except in minutes that a flight held it or now does.
+spec fn Ledger.has_only_shared_for(self, flight: Str, was: Ledger) -> Bool {
+  every beam: BeamId, minute: Int {
+    was.holds(flight, beam, minute)
+      or @holds(flight, beam, minute)
+      or @shares.agrees_on(was.shares, beam, minute)
+  }
+}
+
 fn capacity_of(capacities: [Capacity], beam: BeamId) -> Capacity { capacities.get(beam) else 0 }
 
 pub fn Ledger.new(take capacities: List<Capacity>) -> Ledger { Ledger { capacities } }
@@ -140,6 +156,7 @@ pub fn Ledger.revise(edit self, flight: Str, now: Minute, rest: [Slot]) -> Bool 
   }
 
   claim result or identical(self, old self)
+  claim @has_only_shared_for(flight, old self)
   claim if result {
     (old @bookings).get(flight) is some(was) and @bookings.get(flight) == was.revised(now, rest)
   }
@@ -166,6 +183,7 @@ pub fn Ledger.revise(edit self, flight: Str, now: Minute, rest: [Slot]) -> Bool 
 pub fn Ledger.change_ask(edit self, flight: Str, now: Minute, ask: Ask) {
   claim never panics
   claim @bookings.get(flight) == (old @bookings).get(flight)?.asking(now, ask)
+  claim @has_only_shared_for(flight, old self)
   claim every other: Text {
     other == flight or @bookings.get(other) == (old @bookings).get(other)
   }
@@ -206,6 +224,7 @@ fn Ledger.rebook(edit self, flight: Str, now: Minute, revised: Booking) {
   proved require @shares.booking_of(flight) is not none or revised.wants_only_its_least()
   claim never panics
   claim @bookings.get(flight) == revised
+  claim @has_only_shared_for(flight, old self)
   claim every other: Text {
     other == flight or @bookings.get(other) == (old @bookings).get(other)
   }
@@ -247,6 +266,8 @@ pub fn Ledger.units(edit self, flight: Str, now: Minute) -> List<Int>? {
       or @shares.extra_of(any_flight, minute) == (old @shares).extra_of(any_flight, minute)
   }
 
+  claim @has_only_shared_for(flight, old self)
+
   @share_freed()
   @latest = proof_only(max(@latest, now))
   @shares.keep_time(flight, now)
@@ -273,6 +294,8 @@ pub fn Ledger.close(edit self, flight: Str, now: Minute) {
   claim every minute: Int {
     if has_minute(@freed, minute) { minute > now }
   }
+
+  claim @has_only_shared_for(flight, old self)
 
   if now != @freed_in { @share_freed() }
   @latest = proof_only(max(@latest, now))
