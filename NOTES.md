@@ -30,6 +30,7 @@
 15. A refused `demand` changes nothing.
 16. A position from the gate at the start of a route never has the flight leave before its departure
     time.
+17. No call is lost because others have ended.
 
 ## Other rules
 - A handover lasts a set number of whole minutes, in which the flight is inside both beams and holds
@@ -55,7 +56,8 @@
 - A flight has one call at a time. If a caller vanishes without closing its connection, the flight's
   name and capacity stay taken until TCP keepalive notices.
 - An open call may be silent for any time, and lasts past the flight's arrival. A connection is
-  closed if its `open`, or any line that it has begun, takes over a minute.
+  closed if its `open`, or any line that it has begun, takes over a minute. Time in which the server
+  was too busy to read it doesn't count.
 - A caller that stops reading loses its call once a reply has waited a minute for room to be sent.
   Closing just the sending side of the connection ends the call too.
 - A flight's name is 1 to 64 ASCII characters with no spaces. Demand is 1 to a billion units, and

@@ -26,7 +26,7 @@ data Plan is Json { steps: List<Step> }
 
 type Call { socket: net.Conn, unread: List<u8> = [], plan: Plan = Plan { steps: [] } }
 
-// Takes in the next plan or update, and returns whether it was a plan.
+// Takes in the next line, and returns whether it was a reply.
 fn Call.read(edit self) -> Bool {
   while not @unread.has('\n') {
     @unread.append(@socket.next() else panic("a call was closed"))
@@ -35,11 +35,12 @@ fn Call.read(edit self) -> Bool {
   end = @unread.find_or_end('\n')
   line = copy @unread[..end]
   @unread.remove_range(0, end + 1)
+  if line.contains("the line is too long") { return true }
   @plan = json.decode<Plan>(line)
   line.contains(`"type":"plan"`)
 }
 
-fn Call.read_plan(edit self) {
+fn Call.read_reply(edit self) {
   while not @read() {}
 }
 
@@ -53,7 +54,7 @@ fn open_call(port: net.Port, flight: Str, route: [Stop], units: Int) -> Call {
     .put("least", 1)
     .put("route", route)
   call.socket.add("{open.finish()}\n")
-  call.read_plan()
+  call.read_reply()
   call
 }
 
@@ -96,22 +97,24 @@ fn check_endings(port: net.Port) {
   leaving.push(open_call(port, "rival", parked, 1000))
   var last = open_call(port, "last", parked, 1000)
 
-  // This caller takes 50 s over a line, and finishes it while the server is busy.
-  sleep_until(minute - 49s)
-  staying[0].socket.add(demand)
+  // Some callers take 57 s over a line, and finish it while the server is busy. Every other one is
+  // too long.
+  sleep_until(minute - 54s)
+  slow = List.filled_by(20, i => (100 * i, " ".repeat(i % 2 * 300_000)))
+  for (who, padding) in slow { staying[who].socket.add(demand + padding) }
   leaving.clear()
-  sleep_until(minute + 1s)
-  staying[0].socket.add("\n")
+  sleep_until(minute + 3s)
+  for (who, padding) in slow { staying[who].socket.add(padding + "\n") }
 
   if last.read() or last.plan.steps.any(step => step.units < 900) { panic("a call wasn't told") }
-  Console.print("the last update took {Clock.now() - minute}")
-  staying[0].read_plan()
+  for (who, _) in slow { staying[who].read_reply() }
+  Console.print("the server was busy for {Clock.now() - minute}")
 
   sleep_until(minute + 2m)
   for edit call in staying {
     held = call.plan.minutes_held()
     call.socket.add("{demand}\n")
-    call.read_plan()
+    call.read_reply()
     if call.plan.minutes_held() < held { panic("a flight lost service") }
   }
 }

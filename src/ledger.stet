@@ -18,10 +18,9 @@ pub type Ledger {
   loads: Loads = Loads {},
   shares: Shares = Shares.new(),
 
-  // Where calls that ended in the minute `freed_in` left room that hasn't been shared yet. Many may
-  // end at once, as in a shutdown, so that's put off until some flight's units are needed.
+  // Where calls that ended left room that hasn't been shared yet. Many may end at once, as in a
+  // shutdown, so each beam and minute is put off until a flight that holds it needs it done.
   freed: Set<(BeamId, Int)> = Set(),
-  freed_in: Minute = 0,
   latest: ProofOnly<Int> = proof_only(0),  // The latest minute that any call has said has begun.
 }
   // No beam is overbooked in any minute.
@@ -63,9 +62,6 @@ pub type Ledger {
     if @shares.has_begun(minute) { minute <= @latest }
   }
   claim every _, own in @bookings { own.start - 1 <= @latest }
-  claim every beam: BeamId, minute: Int {
-    if @freed.has((beam, minute)) { minute > @freed_in }
-  }
   claim every method { @capacities == old @capacities }
 
 spec fn booked(bookings: Map<Text, Booking>, beam: BeamId, minute: Int) -> Int {
@@ -241,13 +237,18 @@ fn Ledger.rebook(edit self, flight: Str, now: Minute, revised: Booking) {
   @loads.add(revised, 1)
   @shares.rebook(flight, revised)
   @bookings[flight] = revised
+  remove_each(edit @freed, changed)
   share_out(edit @shares, changed, @capacities, @loads, proof_only(@bookings))
 }
 
 // Returns the units that a flight has in each slot of its booking, or none if it isn't open.
 pub fn Ledger.units(edit self, flight: Str, now: Minute) -> List<Int>? {
   claim never panics
-  claim identical(@bookings, old @bookings) and @freed.is_empty()
+  claim identical(@bookings, old @bookings)
+  claim every beam: BeamId, minute: Int {
+    not (@holds(flight, beam, minute) and @freed.has((beam, minute)))
+  }
+
   claim (result is none) == (@bookings.get(flight) is none)
 
   // They're the flight's share, and lie between its least and its demand.
@@ -268,10 +269,11 @@ pub fn Ledger.units(edit self, flight: Str, now: Minute) -> List<Int>? {
 
   claim @has_only_shared_for(flight, old self)
 
-  @share_freed()
+  end = (try @bookings.get(flight)).end()
+  @share_freed(flight, end)
   @latest = proof_only(max(@latest, now))
   @shares.keep_time(flight, now)
-  @shares.units(flight, try @bookings.get(flight))
+  @shares.units(flight, @bookings[flight])
 }
 
 // Takes a flight out of the ledger, with all that it holds. The others gain nothing from that in a
@@ -291,37 +293,110 @@ pub fn Ledger.close(edit self, flight: Str, now: Minute) {
       or @shares.extra_of(other, minute) == (old @shares).extra_of(other, minute)
   }
 
-  claim every minute: Int {
-    if has_minute(@freed, minute) { minute > now }
+  claim every beam: BeamId, minute: Int {
+    if minute <= now and @freed.has((beam, minute)) {
+      (old @freed).has((beam, minute)) and not (old self).holds(flight, beam, minute)
+    }
   }
 
   claim @has_only_shared_for(flight, old self)
 
-  if now != @freed_in { @share_freed() }
+  // What was freed in minutes that have since begun is shared while this flight still counts.
+  @share_freed(flight, now + 1)
   @latest = proof_only(max(@latest, now))
-  @freed_in = now
   was = @bookings.get(flight) else return
   @loads.add(was, -1)
   @shares.close(flight)
-  if not @shares.is_empty() {
+  if @shares.is_empty() {
+    @freed = Set()
+  } else {
     add_changes(edit @freed, was, Booking { ..was, slots: [] }, now)
   }
 
   @bookings.retain((name, _) => name != flight)
+  @forget_unused(was)
 }
 
-fn Ledger.share_freed(edit self) {
+// A beam that an ended flight has left empty has nothing to share, and no flight would ever ask.
+fn Ledger.forget_unused(edit self, ended: Booking) {
   claim never panics
-  claim @freed.is_empty()
-    and identical(@bookings, old @bookings)
-    and @shares.has_flights_of(old @shares)
-  claim every flight: Text, minute: Int {
-    has_minute(old @freed, minute)
-      or @shares.extra_of(flight, minute) == (old @shares).extra_of(flight, minute)
+  claim identical(self, Ledger { ..old self, freed: @freed })
+  claim every place: (BeamId, Int) {
+    if @freed.has(place) { (old @freed).has(place) }
   }
 
-  share_out(edit @shares, @freed, @capacities, @loads, proof_only(@bookings))
-  @freed = Set()
+  proof unused_beams_have_no_shares(@shares, @loads, @bookings)
+  var unused = held_among(@freed, ended, ended.end())
+  unused.retain(((beam, minute)) => @loads.of(beam, minute) == 0)
+  remove_each(edit @freed, unused)
+}
+
+proof fn unused_beams_have_no_shares(shares: Shares, loads: Loads, bookings: Map<Text, Booking>) {
+  require shares.follows(bookings)
+  require every beam: BeamId, minute: Int {
+    loads.of(beam, minute) == booked(bookings, beam, minute)
+  }
+
+  claim every beam: BeamId, minute: Int {
+    if loads.of(beam, minute) == 0 {
+      shares.extra_on(beam, minute) == 0 == shares.wanted_on(beam, minute)
+    }
+  } by {
+    if loads.of(beam, minute) == 0 { nothing_on_an_unused_beam(shares, beam, minute) }
+  }
+}
+
+// Shares what has been freed of the beams that one flight holds, in its minutes before `end`.
+fn Ledger.share_freed(edit self, flight: Str, end: Int) {
+  claim never panics
+  claim identical(@bookings, old @bookings) and @shares.has_flights_of(old @shares)
+  claim @has_only_shared_for(flight, old self)
+  claim every beam: BeamId, minute: Int {
+    @freed.has((beam, minute))
+      == ((old @freed).has((beam, minute)) and not (minute < end and @holds(flight, beam, minute)))
+  }
+
+  claim every any_flight: Text, minute: Int {
+    has_minute(old @freed, minute)
+      or @shares.extra_of(any_flight, minute) == (old @shares).extra_of(any_flight, minute)
+  }
+
+  if @freed.is_empty() { return }
+  own = @bookings.get(flight) else return
+  due = held_among(@freed, own, end)
+  remove_each(edit @freed, due)
+  share_out(edit @shares, due, @capacities, @loads, proof_only(@bookings))
+}
+
+// Returns those of `places` that a booking holds, in its minutes before `end`.
+fn held_among(places: Set<(BeamId, Int)>, booking: Booking, end: Int) -> Set<(BeamId, Int)> {
+  claim never panics
+  claim every beam: BeamId, minute: Int {
+    result.has((beam, minute))
+      == (places.has((beam, minute)) and minute < end and booking.slot_at(minute).holds(beam))
+  }
+
+  var held = Set<(BeamId, Int)>()
+  for next in booking.start..min(booking.end(), end) {
+    invariant every beam: BeamId, minute: Int {
+      held.has((beam, minute)) == (minute < next and booking.slot_at(minute).holds(beam))
+    }
+
+    add_held(edit held, booking.slot_at(next), next)
+  }
+
+  held.retain_all(places)
+  held
+}
+
+// `Set.remove_all` would visit all of `places`, which may be millions.
+fn remove_each(edit places: Set<(BeamId, Int)>, removed: Set<(BeamId, Int)>) {
+  claim never panics
+  claim every place: (BeamId, Int) {
+    places.has(place) == ((old places).has(place) and not removed.has(place))
+  }
+
+  for place in removed { places.swap_remove(place) }
 }
 
 // Adds each beam and minute after `now` that two bookings of a flight use differently.

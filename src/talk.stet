@@ -14,6 +14,7 @@ import ./route { BadRoute, Route }
 
 const max_line_size = 256 << 10
 const max_line_time = 60s
+const max_skip_step = 1s  // If a step of skipping a line takes longer, the call was held up.
 const server_full = Refusal { code: :try_later, message: "the server is full" }
 const line_too_long = Refusal { code: :bad_message, message: "the line is too long" }
 
@@ -186,23 +187,26 @@ fn read_line(edit connection: listener.Connection, network: Network, edit call: 
 }
 
 // The listener's own `skip_line` would hold up an update, and its time limit would start again
-// after one.
+// after one. As in the listener's limit, time that other calls held this one up doesn't count.
 fn skip_line(
   edit connection: listener.Connection,
   network: Network,
   edit call: Call,
   deadline: MonotonicTime,
 ) {
+  var time_left = max(deadline - Clock.monotonic(), max_skip_step)
   loop {
     invariant has_sent_what_it_made()
 
+    began = Clock.monotonic()
     if connection.buffered().find('\n') is some(end) { return connection.skip(end + 1) }
     connection.skip(connection.buffered_size())
     _ = tasks.yield_now()  // A fast sender may never make this call wait.
     check_units(edit connection, network, edit call)
-    timeout = deadline - Clock.monotonic()
-    if timeout <= 0s { fail listener.EndReason.idle }
+    if time_left <= 0s { fail listener.EndReason.idle }
+    timeout = min(time_left, max_skip_step)
     _ = connection.wait_for_input_or(minute_began, timeout, () => call.is_due_a_check())
+    time_left = time_left - min(Clock.monotonic() - began, max_skip_step)
   }
 }
 
