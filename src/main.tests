@@ -1537,3 +1537,30 @@ test "a position from beyond the gate is still an early departure" with scenario
       == ["12:06-12:30 east", "lost 10:51-10:52 switching"]
   })
 }
+
+// Opens P, which fills middle, and Q, which has no service.
+fn open_one_without_service() {
+  _ = send("p", open_sharing("P", 6, 6, parked_at(7.0)))
+  expect send("q", open_sharing("Q", 3, 2, parked_at(7.0))) == ["lost 09:01-10:00 no_capacity"]
+}
+
+test "a flight that keeps sending refused lines still wins back service" with scenarios {
+  (line, code) = each((ask_for(4, 0), "bad_message"), (position("07:00", 7.0), "bad_position"))
+  with_sharing(() => {
+    open_one_without_service()
+    var replies = List<Text>()
+    for i in 0..25 {
+      if i == 20 {
+        wait_until("09:10", 30s)
+        _ = send("p", ask_for(6, 4))
+      }
+
+      wait_until("09:00", 40s + 30s * i)
+      replies.append(send("q", line))
+    }
+
+    expect replies.count(reply => reply == "error {code}") == 25
+    expect replies.filter(reply => reply != "error {code}")
+      == update(["09:12-10:00 middle 2", "lost 09:11-09:12 switching"])
+  })
+}
