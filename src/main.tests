@@ -1564,3 +1564,56 @@ test "a flight that keeps sending refused lines still wins back service" with sc
       == update(["09:12-10:00 middle 2", "lost 09:11-09:12 switching"])
   })
 }
+
+// Returns what a caller sends in each of some seconds. Its lines are all refused. They may come
+// several at once, or in two parts that are up to 55 seconds apart.
+fn any_refused_lines(edit rng: random.Rng, seconds: Int) -> List<Text> {
+  lines = [
+    "hello",
+    ask_for(4, 0),
+    open("Q"),
+    position("07:00", 7.0),
+    position("11:00", 7.0),
+    delay(72 * 60),
+    divert([]),
+    " ".repeat(600_000),
+  ]
+
+  var parts: List<Text> = List.filled(seconds + 200, ""), second = 0
+  while second < seconds {
+    line = rng.choice(lines) else panic("no lines")
+    second += rng.choice([0, 0, 1, 30]) else panic("no pauses")
+    parts[second].add(line[..line.size / 2])
+    second += rng.choice([0, 20, 55]) else panic("no pauses")
+    parts[second].add("{line[line.size / 2..]}\n")
+  }
+
+  parts[..seconds]
+}
+
+// Room is freed at some second. Returns the updates that Q is sent, and when.
+fn updates_while_sending(parts: [Text], freed_at: Int) -> List<Text> {
+  open_one_without_service()
+  var updates = List<Text>()
+  for second, part in parts {
+    wait_until("09:00", 20s + 500ms + 1s * second)
+    if second == freed_at { close("p") }
+    for item in summarize(write_bytes("q", part, 100ms).bytes()) {
+      if not item.starts_with("error") { updates.push("{second}: {item}") }
+    }
+  }
+
+  updates
+}
+
+test "whatever lines are refused, and however they arrive, service is won back as in silence"
+    with scenarios {
+  var rng = random.new(u64(each(0..20))), logs = List<List<Text>>()
+  freed_at = rng.below(120)
+  silence: List<Text> = List.filled(200, "")
+  for parts in [silence, any_refused_lines(edit rng, 200)] {
+    with_sharing(() => logs.push(updates_while_sending(parts, freed_at)))
+  }
+
+  expect not logs[0].is_empty() and logs[1] == logs[0]
+}
