@@ -31,6 +31,7 @@
 16. A position from the gate at the start of a route never has the flight leave before its departure
     time.
 17. No call is lost because others have ended.
+18. A refused line never costs a flight service that it would have won back in silence.
 
 ## Other rules
 - A handover lasts a set number of whole minutes, in which the flight is inside both beams and holds
@@ -47,8 +48,8 @@
   room before it lowers its least again.
 - The cause in a warning of the current minute goes by the least that the flight had as it began.
 - Once a minute has begun, a flight's units in it never change, even if another flight ends.
-- A call gets its `update` about units even while it's partway through sending a line. That gives
-  it no more time to finish the line.
+- A call gets each `update`, about units or service won back, even while it's partway through
+  sending a line. That gives it no more time to finish the line.
 - A flight needs service in every UTC minute that its route touches, apart from the minute in which
   its call opens.
 - A public address that has sent about 30 wrong tokens gets `try_later` in place of `bad_token`, and

@@ -18,8 +18,8 @@ const max_skip_step = 1s  // If a step of skipping a line takes longer, the call
 const server_full = Refusal { code: :try_later, message: "the server is full" }
 const line_too_long = Refusal { code: :bad_message, message: "the line is too long" }
 
-// A silent call looks for freed capacity this often. Each has its own timer, so that the end of one
-// call doesn't set all the others planning at once.
+// A call that has had no request taken looks for freed capacity this often. Each has its own timer,
+// so that the end of one call doesn't set all the others planning at once.
 const retry_interval = 1m
 
 const minute_began = tasks.Notify.new()
@@ -37,12 +37,17 @@ type Call {
   has_units: Bool,  // A call is only told its units once it has given a least.
   sent_units: List<Int> = [],
   checked_in: Minute,  // The minute in which `sent_units` was last compared with the ledger.
+  retry_at: MonotonicTime,
 }
   claim @has_units or @sent_units.is_empty()
 
 fn Call.is_due_a_check(self) -> Bool {
   @has_units and minutes.containing(Clock.now()) != @checked_in
 }
+
+fn next_retry() -> MonotonicTime { Clock.monotonic() + retry_interval }
+
+fn Call.time_to_retry(self) -> Duration { @retry_at - Clock.monotonic() }
 
 // Wakes the calls as each minute begins. It reads the clock every second, in case that's been set.
 pub fn announce_minutes() {
@@ -80,7 +85,8 @@ pub fn handle_connection(
 
   // Whenever the booking has changed, the new plan is sent before the call waits for more.
   claim before listener.Connection.wait_for_input_or(_, _, _, _) { has_sent_each_plan() }
-  claim before listener.Connection.read_line_or(_, _, _, _) { has_sent_each_plan() }
+  claim before listener.Connection.wait_for_more_input_or(_, _, _, _) { has_sent_each_plan() }
+  claim before listener.Connection.read_line(_, _) { has_sent_each_plan() }
 
   last = run_call(edit connection, network, tokens) catch Refusal(refusal) { Reply.error(refusal) }
   connection.send(last.line())
@@ -118,30 +124,36 @@ fn run_call(
     }
 
     if reply is :ended { return reply }
+    if reply is :plan(_) { call.retry_at = next_retry() }
     connection.send(reply.line())
   }
 }
 
 fn update_until_input(edit connection: listener.Connection, network: Network, edit call: Call) {
-  var retry_at = Clock.monotonic() + retry_interval
   loop {
     invariant has_sent_each_plan()
 
-    check_units(edit connection, network, edit call)
+    send_updates(edit connection, network, edit call)
     connection.mark_idle()
-    timeout = retry_at - Clock.monotonic()
-    match connection.wait_for_input_or(minute_began, timeout, () => call.is_due_a_check()) {
-      :input => return
-      :condition_met => {}
-      :timed_out => {
-        if call.flight.improve(network, Clock.now()) {
-          connection.send(Reply.update(current_plan(network, edit call)).line())
-        }
-
-        retry_at = Clock.monotonic() + retry_interval
-      }
+    timeout = call.time_to_retry()
+    if connection.wait_for_input_or(minute_began, timeout, () => call.is_due_a_check()) is :input {
+      return
     }
   }
+}
+
+// Does whatever has come due. It's called before each wait for input, even partway through a line,
+// since that line may turn out to be refused.
+fn send_updates(edit connection: listener.Connection, network: Network, edit call: Call) {
+  if call.time_to_retry() <= 0s {
+    if call.flight.improve(network, Clock.now()) {
+      connection.send(Reply.update(current_plan(network, edit call)).line())
+    }
+
+    call.retry_at = next_retry()
+  }
+
+  check_units(edit connection, network, edit call)
 }
 
 // Once in each minute, sends an update if the call's units aren't those that it was last sent.
@@ -166,23 +178,26 @@ fn check_units(edit connection: listener.Connection, network: Network, edit call
   }
 }
 
-// Reads the line that has begun to arrive. The call is told of its units meanwhile.
+// Reads the line that has begun to arrive. The call gets its updates meanwhile.
 fn read_line(edit connection: listener.Connection, network: Network, edit call: Call) -> List<u8> {
   deadline = Clock.monotonic() + max_line_time
-  loop {
-    invariant has_sent_what_it_made()
+  var searched = 0
 
-    line = connection.read_line_or(
-      max_line_size,
-      minute_began,
-      () => call.is_due_a_check(),
-    ) catch listener.EndReason.too_long {
-      skip_line(edit connection, network, edit call, deadline)
-      fail line_too_long
-    }
+  // Past this size, it's too long even if it ends in CR LF.
+  while not connection.buffered()[searched..].has('\n')
+      and connection.buffered_size() <= max_line_size + 1 {
+    invariant has_sent_each_plan()
 
-    if line is some(whole) { return whole }
-    check_units(edit connection, network, edit call)
+    searched = connection.buffered_size()
+    send_updates(edit connection, network, edit call)
+    timeout = call.time_to_retry()
+    _ = connection.wait_for_more_input_or(minute_began, timeout, () => call.is_due_a_check())
+  }
+
+  _ = tasks.yield_now()  // A fast sender may never make this call wait.
+  connection.read_line(max_line_size) catch listener.EndReason.too_long {
+    skip_line(edit connection, network, edit call, deadline)
+    fail line_too_long
   }
 }
 
@@ -196,15 +211,15 @@ fn skip_line(
 ) {
   var time_left = max(deadline - Clock.monotonic(), max_skip_step)
   loop {
-    invariant has_sent_what_it_made()
+    invariant has_sent_each_plan()
 
     began = Clock.monotonic()
     if connection.buffered().find('\n') is some(end) { return connection.skip(end + 1) }
     connection.skip(connection.buffered_size())
     _ = tasks.yield_now()  // A fast sender may never make this call wait.
-    check_units(edit connection, network, edit call)
+    send_updates(edit connection, network, edit call)
     if time_left <= 0s { fail listener.EndReason.idle }
-    timeout = min(time_left, max_skip_step)
+    timeout = min(min(time_left, max_skip_step), call.time_to_retry())
     _ = connection.wait_for_input_or(minute_began, timeout, () => call.is_due_a_check())
     time_left = time_left - min(Clock.monotonic() - began, max_skip_step)
   }
@@ -280,7 +295,12 @@ fn open_call(
     Flight.open(network, open.flight, open.ask(), route, now)
   })
 
-  Call { flight, has_units: open.least is not none, checked_in: minutes.containing(now) }
+  Call {
+    flight,
+    has_units: open.least is not none,
+    checked_in: minutes.containing(now),
+    retry_at: next_retry(),
+  }
 }
 
 // Turns the failures of `work` into the protocol's refusals.
