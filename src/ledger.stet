@@ -4,6 +4,7 @@
 //
 // A call is reset if one request keeps the processor too long. So no method may do more sharing
 // than its own flight's booking calls for, however much other calls have left undone.
+part proofs/ledger
 
 import ./booking { Ask, Booking, Slot }
 import ./minutes { Minute }
@@ -329,21 +330,6 @@ fn Ledger.forget_unused(edit self, ended: Booking) {
   var unused = held_among(@freed, ended, ended.end())
   unused.retain(((beam, minute)) => @loads.of(beam, minute) == 0)
   remove_each(edit @freed, unused)
-}
-
-proof fn unused_beams_have_no_shares(shares: Shares, loads: Loads, bookings: Map<Text, Booking>) {
-  require shares.follows(bookings)
-  require every beam: BeamId, minute: Int {
-    loads.of(beam, minute) == booked(bookings, beam, minute)
-  }
-
-  claim every beam: BeamId, minute: Int {
-    if loads.of(beam, minute) == 0 {
-      shares.extra_on(beam, minute) == 0 == shares.wanted_on(beam, minute)
-    }
-  } by {
-    if loads.of(beam, minute) == 0 { nothing_on_an_unused_beam(shares, beam, minute) }
-  }
 }
 
 // Shares what has been freed of the beams that one flight holds, in its minutes before `end`.
