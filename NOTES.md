@@ -1,11 +1,5 @@
 # Notes
 
-## Open questions
-- What should two positions with a turn between them mean? They can point outward though the flight
-  is on its way home. For now, the schedule decides if the flight has moved over 1 km and is where
-  its filed pace would put it, within half a minute and a tenth of the time between. Otherwise the
-  way from one to the other decides, until the next position.
-
 ## What must always hold
 1. No beam is ever booked beyond its capacity, in any minute.
 2. A flight is only given service from a beam in minutes that it spends wholly inside that beam.
@@ -70,6 +64,9 @@
 - Where a route passes a place twice, the way that the flight has been moving decides its leg. Of
   legs that go the same way, it keeps to its own, or else takes the next. One that hasn't moved
   stays on its leg, delayed or not. Legs up to 25 km apart pass the same place.
+- Two positions with a turn between them can point the wrong way. So the schedule decides if the
+  flight has moved over 1 km and is where its filed pace would put it, within half a minute and a
+  tenth of the time between. Otherwise the direction from one to the other decides, until the next.
 - A flight has only turned once it has gone over 10 km back along its route. Moving sideways, beyond
   the route's end or in a hold shows no way. Within about 5 km of a turn, the schedule decides.
 - A leg that's flown at 60 km/h or less is a hold, such as a stopover. A position within 25 km of
