@@ -1617,3 +1617,91 @@ test "whatever lines are refused, and however they arrive, service is won back a
 
   expect not logs[0].is_empty() and logs[1] == logs[0]
 }
+
+test "lines that come in one write are answered in order, and none after an end" with scenarios {
+  lines = [open("F", 4, under_way()), "", position("09:00", 1.4), end, delay(5)]
+  with_sharing(() => {
+    reply = write_bytes("a", lines.map(line => "{line}\r\n").join(""), 1s)
+    expect summarize(reply.bytes()) == usual_plan + ["error bad_message"] + usual_plan + ["ended"]
+    expect reply.is_closed()
+  })
+}
+
+test "a line may have 256 KB before its ending, and one that's longer is only refused"
+    with scenarios {
+  ending = each("", "\r")  // `send` adds the LF.
+  line = position("09:00", 1.4)
+  with_sharing(() => {
+    _ = send("a", open("F", 4, under_way()))
+    expect send("a", line.pad_end(262_144) + ending) == usual_plan
+    expect send("a", line.pad_end(262_145) + ending) == ["error bad_message"]
+    expect send("a", line) == usual_plan
+  })
+}
+
+test "a route's times may have any offset, and the plan's are in UTC" with scenarios {
+  route = [
+    Stop { time: "2027-03-01T14:20:00+05:30", lon: 0.0 },
+    Stop { time: "2027-03-01T02:30:00-08:00", lon: 14.0 },
+  ]
+
+  with_sharing(() => {
+    reply = write_bytes("a", "{open("F", 4, route)}\n", 1s).bytes()
+    expect summarize(reply) == usual_plan and reply.contains(today_at("09:01"))
+  })
+}
+
+test "a position is before the departure time by its own time, and not by when it's taken"
+    with scenarios {
+  (time, arrival) = each(("08:58", "10:39 east"), ("09:00", "10:40 east"))
+  with_sharing(() => {
+    _ = send("a", open("F", 4, [stop("08:59", 0.0), stop("10:39", 14.0)]))
+    expect end_of(send("a", position("08:30", -3.0))) == "10:33 east"
+    expect end_of(send("a", position(time, 0.0))) == arrival
+  })
+}
+
+test "a flight that passes its new route's first waypoint early waits there until it next reports"
+    with scenarios {
+  with_sharing(() => {
+    _ = send("a", open("F", 4, under_way()))
+    _ = send("a", divert([stop("09:30", 1.4), stop("11:00", 14.0)]))
+    expect send("a", position("09:00", 1.4)) == [
+      "09:01-09:44 west",
+      "09:44-09:46 west>middle",
+      "09:46-10:34 middle",
+      "10:34-10:36 middle>east",
+      "10:36-11:00 east",
+    ]
+    expect report_late("a", "09:01", 1.54) == usual_plan
+  })
+}
+
+test "a position from a stopover keeps a diversion's departure, but cuts a delay short"
+    with scenarios {
+  route = [stop("07:15", 0.0), stop("08:05", 7.0), stop("09:05", 7.0), stop("09:55", 14.0)]
+  (news, plan) = each(
+    (
+      divert([stop("11:05", 7.0), stop("11:55", 14.0)]),
+      "09:01-11:29 middle, 11:29-11:31 middle>east, 11:31-11:55 east",
+    ),
+    (delay(120), "09:01-10:24 middle, 10:24-10:26 middle>east, 10:26-11:55 east"),
+  )
+
+  with_sharing(() => {
+    _ = send("a", open("F", 4, route))
+    _ = send("a", position("09:00", 7.0))
+    _ = send("a", news)
+    expect send("a", position("09:00", 7.0)).join(", ") == plan
+  })
+}
+
+test "a flight that's off its pace and turns between two positions is outbound until the next"
+    with scenarios {
+  with_sharing(() => {
+    _ = send("a", open("F", 4, [stop("07:05", 0.0), stop("08:45", 14.0), stop("10:25", 0.0)]))
+    expect end_of(send("a", position("08:25", 11.2))) == "10:25 west"
+    expect end_of(send("a", position("08:59", 12.74))) == "10:48 west"
+    expect end_of(send("a", position("09:00", 12.6))) == "10:30 west"
+  })
+}
