@@ -72,3 +72,8 @@ pub fn Route.corners(self, minute: Int) -> List<Point> {
   corners.push(@position(end))
   corners
 }
+
+// Rounds to a whole second, so that a flight that's on time isn't moved by rounding errors.
+pub fn whole_seconds(seconds: F64) -> Duration {
+  Duration.from_seconds(seconds.round().to_int() else panic("a route's times are finite"))
+}
