@@ -13,9 +13,9 @@ const detour_km_per_second = 0.25
 pub type Departure {
   pub readonly time: Moment,  // A delay only adds to this until it's reached.
   route: Route,               // The route as it was given, moved by every delay.
-} where route.departure() >= time
+} where route.start_time() >= time
 
-fn Departure.new(take route: Route) -> Departure { Departure { time: route.departure(), route } }
+fn Departure.new(take route: Route) -> Departure { Departure { time: route.start_time(), route } }
 
 pub spec fn Departure.gate(self) -> Point { @route.waypoints[0].point }
 
@@ -57,7 +57,7 @@ pub spec fn Course.stays_until(self, departure: Departure, parked: Point) -> Boo
   }
 }
 
-fn Course.has_departed(self, now: Moment) -> Bool { @expected.departure() <= now }
+fn Course.has_started(self, now: Moment) -> Bool { @expected.start_time() <= now }
 
 fn Course.is_at_airport(self, point: Point) -> Bool {
   point.km_to(@filed.waypoints[@start].point) <= airport_km
@@ -67,7 +67,7 @@ fn Course.is_at_airport(self, point: Point) -> Bool {
 // it's taken to have waited at its latest position, or at the start if it has reported none.
 pub fn Course.delayed(self, delay: Duration, now: Moment) -> Course {
   var expected = @expected.shifted(delay), earliest_arrival: Moment? = none
-  if @has_departed(now) {
+  if @has_started(now) {
     expected = Route.new([@expected.waypoints[0]] + expected.waypoints)
     earliest_arrival = expected.arrival()
   }
@@ -79,7 +79,7 @@ pub fn Course.delayed(self, delay: Duration, now: Moment) -> Course {
 // Replaces the route. If a flight has departed and its new route begins in the future, it flies
 // there from where it is now.
 pub fn Course.diverted(self, waypoints: [Waypoint], now: Moment) -> Course {
-  if @has_departed(now) and waypoints.first() is some(first) and first.time > now {
+  if @has_started(now) and waypoints.first() is some(first) and first.time > now {
     here = Waypoint { time: now, point: @expected.position(now) }
     route = Route.new([here] + waypoints)
 
@@ -106,7 +106,7 @@ fn Course.at_gate(self, report: Waypoint) -> Course? {
     return none
   }
 
-  if @expected.departure() < route.departure() { return Course.waiting(report, route) }
+  if @expected.start_time() < route.start_time() { return Course.waiting(report, route) }
   Course { filed: route, expected: route, track: Track.at_start(route) }
 }
 
@@ -119,7 +119,7 @@ fn Course.waiting(report: Waypoint, take route: Route) -> Course {
 fn Course.flown_from(self, report: Waypoint) -> Course {
   found = matching.find(@filed, report, @track, @expected.waypoints[0])
   if @is_yet_to_leave(report, found) {
-    if not @has_departed(report.time) { return self }
+    if not @has_started(report.time) { return self }
 
     // It's overdue, and is sitting out a delay.
     return Course.waiting(report, Route.new(copy @filed.waypoints[@start..]))

@@ -14,12 +14,12 @@ fn Course.is_at(self, minute: F64, longitude: F64, latitude: F64 = 0.0) -> Bool 
 
 test "a delay before departure moves the whole route" {
   course = eastbound().delayed(30m, at(90.0)).delayed(10m, at(120.0))
-  expect course.expected.departure() == at(140.0) and course.expected.arrival() == at(240.0)
+  expect course.expected.start_time() == at(140.0) and course.expected.arrival() == at(240.0)
 }
 
 test "a flight that's delayed in the air falls behind, and stays in the air" {
   course = eastbound().delayed(30m, at(110.0))
-  expect course.expected.departure() == at(100.0) and course.expected.arrival() == at(230.0)
+  expect course.expected.start_time() == at(100.0) and course.expected.arrival() == at(230.0)
   expect course.is_at(110.0, 0.0) and course.is_at(150.0, 2.0)
 }
 
@@ -32,7 +32,7 @@ test "a diversion in the air sets out from where the flight is" {
 test "a diversion that says where the flight is, or comes before departure, is the whole route" {
   north = [waypoint(115.0, 3.0), waypoint(135.0, 3.0, 4.0)]
   expect eastbound().diverted(north, at(120.0)).is_at(120.0, 3.0, 1.0)
-  expect eastbound().diverted(north, at(90.0)).expected.departure() == at(115.0)
+  expect eastbound().diverted(north, at(90.0)).expected.start_time() == at(115.0)
   expect eastbound().diverted(north[1..], at(90.0)) fails BadRoute.too_short
   expect eastbound().diverted([], at(120.0)) fails BadRoute.too_short
 }
@@ -63,7 +63,7 @@ test "a flight that's off its route needs time to rejoin it at the next waypoint
 }
 
 test "a position at the gate changes nothing until the flight is overdue" {
-  expect eastbound().seen_at(waypoint(60.0, 0.02)).expected.departure() == at(100.0)
+  expect eastbound().seen_at(waypoint(60.0, 0.02)).expected.start_time() == at(100.0)
   expect eastbound().seen_at(waypoint(107.0, 0.0)).expected.arrival() == at(207.0)
 
   delayed = eastbound().delayed(30m, at(105.0)).seen_at(waypoint(107.0, 0.05))
@@ -71,13 +71,13 @@ test "a position at the gate changes nothing until the flight is overdue" {
 }
 
 test "the airport reaches 10 km from the route's start" {
-  expect eastbound().seen_at(waypoint(60.0, 0.089)).expected.departure() == at(100.0)
-  expect eastbound().seen_at(waypoint(60.0, 0.091)).expected.departure() == at(60.0)
+  expect eastbound().seen_at(waypoint(60.0, 0.089)).expected.start_time() == at(100.0)
+  expect eastbound().seen_at(waypoint(60.0, 0.091)).expected.start_time() == at(60.0)
 }
 
 test "a flight has departed from the very moment that it's due to" {
-  expect eastbound().delayed(30m, at(100.0) - 1us).expected.departure() == at(130.0)
-  expect eastbound().delayed(30m, at(100.0)).expected.departure() == at(100.0)
+  expect eastbound().delayed(30m, at(100.0) - 1us).expected.start_time() == at(130.0)
+  expect eastbound().delayed(30m, at(100.0)).expected.start_time() == at(100.0)
 }
 
 test "a delay holds a flight at its latest position, until the next one" {
@@ -309,7 +309,7 @@ test "a flight that turns short, or is first matched to the wrong leg, is soon o
   var rng = random.new(1)
   for _ in 0..200 {
     route = any_winding_route(edit rng, winding_shapes[0])
-    turn = (route.arrival() - route.departure()).float_seconds() / 120.0
+    turn = (route.arrival() - route.start_time()).float_seconds() / 120.0
     (short, step) =
       (rng.float() * turn / 2.0, rng.choice([0.1, 0.3, 1.0, 3.0]) else panic("no steps"))
     var flown = rng.float() * turn / 2.0, now = rng.float() * 200.0, course = Course.new(copy route)
@@ -446,12 +446,12 @@ test "until its departure time, a position from the gate has a flight wait, what
     var course = Course.new(copy route), has_service = false, is_overdue_and_delayed = false
     for _ in 0..15 {
       now = now + 1m * (1 + rng.below(10))
-      has_service = has_service or now >= route.departure()
+      has_service = has_service or now >= route.start_time()
       match rng.below(6) {
         0 => {
           delay = 1m * (1 + rng.below(60))
           course = course.delayed(delay, now)
-          if now < route.departure() {
+          if now < route.start_time() {
             route = route.shifted(delay)
           } else {
             is_overdue_and_delayed = true
@@ -483,7 +483,7 @@ test "until its departure time, a position from the gate has a flight wait, what
       course = course.seen_at(Waypoint { time, point })
       waits += 1
 
-      expect (course.expected.departure() <= now) == has_service
+      expect (course.expected.start_time() <= now) == has_service
       for sample in [time, time + (gate.time - time) / 2, gate.time] {
         expect course.expected.position(sample).km_to(gate.point) < 10.0
       }

@@ -35,7 +35,7 @@ pub unique type Flight {
   claim if @stale_before is some(time) { time <= @now }
 
   // Only a flight in the air has an earliest arrival, so any further delay is one in the air too.
-  claim @course.earliest_arrival is none or @course.expected.departure() <= @now
+  claim @course.earliest_arrival is none or @course.expected.start_time() <= @now
   claim every method {
     @now >= old @now and @name == old @name and @latest_arrival == old @latest_arrival
   }
@@ -116,7 +116,7 @@ pub fn Flight.revise(edit self, network: Network, news: News, clock: Moment) use
   // A delay in the air adds to the arrival, which becomes the earliest. Only a diversion clears it.
   claim if succeeds {
     match news {
-      :delay(delay) => if (old @course).expected.departure() <= @now {
+      :delay(delay) => if (old @course).expected.start_time() <= @now {
         @course.earliest_arrival == (old @course).expected.arrival() + delay
       } else {
         @course.earliest_arrival is none

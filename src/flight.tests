@@ -109,7 +109,7 @@ fn expect_fair_revision(before: Booking, after: Told, now: Int) {
 }
 
 fn is_flying(route: Route, minute: Int) -> Bool {
-  route.departure() < at(F64(minute + 1)) and at(F64(minute)) < route.arrival()
+  route.start_time() < at(F64(minute + 1)) and at(F64(minute)) < route.arrival()
 }
 
 fn beams_over(route: Route, minute: Int) -> List<u16> {
@@ -360,7 +360,7 @@ test "no position ends a flight's service and warnings before its last delay in 
         1 | 2 => {
           delay = 1m * (1 + rng.below(30))
           flight.revise(network, :delay(delay), at(now))
-          if was.departure() <= at(now) { promised = was.arrival() + delay }
+          if was.start_time() <= at(now) { promised = was.arrival() + delay }
         }
         else => {
           // It's at one of its waypoints, where it's expected, or anywhere at all.

@@ -26,12 +26,12 @@ pub fn Route.new(take waypoints: List<Waypoint>) -> Route {
   Route { waypoints }
 }
 
-pub fn Route.departure(self) -> Moment { @waypoints[0].time }
+pub fn Route.start_time(self) -> Moment { @waypoints[0].time }
 
 pub fn Route.arrival(self) -> Moment { @waypoints[@waypoints.size - 1].time }
 
 // The flight needs service in each minute from this one to `last_minute`.
-pub fn Route.first_minute(self) -> Minute { minutes.containing(@departure()) }
+pub fn Route.first_minute(self) -> Minute { minutes.containing(@start_time()) }
 
 pub fn Route.last_minute(self) -> Minute { minutes.containing(@arrival() - 1us) }
 
@@ -50,7 +50,8 @@ fn Route.count_reached(self, time: Moment) -> Size {
   @waypoints.partition_point(waypoint => waypoint.time <= time)
 }
 
-// The flight stands at its first waypoint until it departs, and at its last once it has arrived.
+// The flight stands at its first waypoint until the start time, and at its last once it has
+// arrived.
 pub fn Route.position(self, time: Moment) -> Point {
   reached = @count_reached(time)
   if reached == 0 { return @waypoints[0].point }
