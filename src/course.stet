@@ -1,33 +1,19 @@
 // Where a flight is expected to go, and how delays, diversions and reported positions change that.
+import ./departure { Departure, is_near, is_waiting }
 import ./earth { Point }
 import ./matching { Match, Track }
 import ./route { Route, Waypoint }
 
-// A flight that's this near to the start of its route before its time hasn't left yet.
-const airport_km = 10.0
-
 // The speed at which a flight that's off its route is taken to fly the extra distance, 900 km/h.
 const detour_km_per_second = 0.25
 
-// When a flight is to leave on its latest route. No position changes this.
-pub type Departure {
-  pub readonly time: Moment,  // A delay only adds to this until it's reached.
-  route: Route,               // The route as it was given, moved by every delay.
-} where route.start_time() >= time
-
-fn Departure.new(take route: Route) -> Departure { Departure { time: route.start_time(), route } }
-
-pub spec fn Departure.gate(self) -> Point { @route.waypoints[0].point }
-
-fn Departure.delayed(self, delay: Duration, now: Moment) -> Departure {
-  Departure { time: if now < @time { @time + delay } else { @time }, route: @route.shifted(delay) }
-}
-
 pub type Course {
-  filed: Route,  // The route as it was given, moved in time by all that has happened since.
+  // The latest route, moved in time by all that has happened since. After a diversion, it may begin
+  // with one more waypoint, which is where the flight then was.
+  filed: Route,
+
   pub readonly expected: Route,  // The latest position, if there is one, and what's left to fly.
-  start: Size = 0,  // The waypoint of `filed` that the flight sets out from. See `diverted`.
-  pub readonly departure: Departure? = none,  // A diversion to a single waypoint has none.
+  pub readonly departure: Departure?,  // A diversion to a single waypoint has none.
   track: Track? = none,  // There's none until the flight has reported a position on this route.
 
   // The arrival that the last delay in the air gave. A wait for it is in `expected`, and not in
@@ -57,14 +43,21 @@ pub spec fn Course.stays_until(self, departure: Departure, parked: Point) -> Boo
   }
 }
 
+// A flight has started, and needs service, once it has been due to leave or has reported that it
+// has left. It may still be at its gate, and may since have been given a later departure time.
 fn Course.has_started(self, now: Moment) -> Bool { @expected.start_time() <= now }
 
-fn Course.is_at_airport(self, point: Point) -> Bool {
-  point.km_to(@filed.waypoints[@start].point) <= airport_km
+// Returns the index in `filed` of the flight's *origin*, which is where it sets out from. That's
+// its gate, unless it has none or has yet to fly there. Then it's the place where it was diverted.
+fn Course.origin(self) -> Size {
+  departure = @departure else return 0
+  if departure.has_to_fly_to_gate { return 0 }
+  @filed.waypoints.size - departure.route.waypoints.size  // `filed` ends with that route.
 }
 
-// Before departure, a delay moves the whole route. After that, the flight still needs service, so
-// it's taken to have waited at its latest position, or at the start if it has reported none.
+// A delay moves the whole route, unless the flight has started. Then it still needs service, so
+// it's taken to have waited at its latest position, or at the route's start if it has reported
+// none.
 pub fn Course.delayed(self, delay: Duration, now: Moment) -> Course {
   var expected = @expected.shifted(delay), earliest_arrival: Moment? = none
   if @has_started(now) {
@@ -76,71 +69,63 @@ pub fn Course.delayed(self, delay: Duration, now: Moment) -> Course {
   Course { ..self, filed: @filed.shifted(delay), expected, departure, earliest_arrival }
 }
 
-// Replaces the route. If a flight has departed and its new route begins in the future, it flies
+// Replaces the route. If a flight has started and its new route begins in the future, it flies
 // there from where it is now.
 pub fn Course.diverted(self, waypoints: [Waypoint], now: Moment) -> Course {
   if @has_started(now) and waypoints.first() is some(first) and first.time > now {
     here = Waypoint { time: now, point: @expected.position(now) }
     route = Route.new([here] + waypoints)
+    if waypoints.size < 2 {
+      return Course { filed: route, expected: route, departure: none }
+    }
 
-    // If the new route sets out from the same airport, the flight may never have left it.
-    start = if waypoints.size >= 2 and @is_at_airport(first.point) { 1 } else { 0 }
-    departure = if waypoints.size >= 2 { Departure(Route.new(copy waypoints)) } else { none }
-    return Course { filed: route, expected: route, start, departure }
+    // If the new route sets out from the same place as the old, the flight may never have left it.
+    has_to_fly_to_gate = not is_near(first.point, @filed.waypoints[@origin()].point)
+    departure = Departure(Route.new(copy waypoints), has_to_fly_to_gate)
+    return Course { filed: route, expected: route, departure }
   }
 
   Course.new(Route.new(copy waypoints))
 }
 
-// A flight that a position brings in before its earliest arrival waits at its last waypoint.
+// A position shows that the flight is waiting to set out, is in a hold, or is flying on.
 pub fn Course.seen_at(self, report: Waypoint) -> Course {
-  course = Course { ..(@at_gate(report) else @flown_from(report)), departure: @departure }
-  earliest = @earliest_arrival else return course
-  Course { ..course, expected: course.expected.waiting_until(earliest), earliest_arrival: earliest }
-}
-
-// Until its departure time, a position from its gate puts a flight there, whatever came before.
-fn Course.at_gate(self, report: Waypoint) -> Course? {
-  Departure { time, route } = try @departure
-  if report.time >= time or report.point.km_to(route.waypoints[0].point) > airport_km {
-    return none
+  // Until its departure time, a position from its gate puts a flight there, whatever came before.
+  if @departure is some(departure) and departure.is_awaited(report) {
+    return @waiting_to_fly(departure.route, report)
   }
 
-  if @expected.start_time() < route.start_time() { return Course.waiting(report, route) }
-  Course { filed: route, expected: route, track: Track.at_start(route) }
-}
-
-// A flight that has service while it waits to leave needs it for exactly where it is.
-fn Course.waiting(report: Waypoint, take route: Route) -> Course {
-  expected = Route.new([report] + route.waypoints)
-  Course { filed: route, expected, track: Track.at_start(route) }
-}
-
-fn Course.flown_from(self, report: Waypoint) -> Course {
   found = matching.find(@filed, report, @track, @expected.waypoints[0])
-  if @is_yet_to_leave(report, found) {
-    if not @has_started(report.time) { return self }
 
-    // It's overdue, and is sitting out a delay.
-    return Course.waiting(report, Route.new(copy @filed.waypoints[@start..]))
+  // At any other time or place, it's only waiting if it's sitting out a delay at its origin.
+  if @is_sitting_out_delay(report, found) {
+    if not @has_started(report.time) { return self }  // It's from just before a diversion.
+    return @waiting_to_fly(Route.new(copy @filed.waypoints[@origin()..]), report)
   }
 
   if found.is_in_hold { @holding(report, found) } else { @flying_on(report, found) }
 }
 
-// A flight that has come back round to its airport isn't waiting to leave it.
-fn Course.is_yet_to_leave(self, report: Waypoint, found: Match) -> Bool {
-  gate = @filed.waypoints[@start]
-  km_flown = @filed.waypoints[0].point.km_to(gate.point)
-  @is_at_airport(report.point)
-    and report.time < gate.time
-    and found.shares_pass(gate.point, km_flown)
+// A flight that has come back round to its origin isn't waiting to leave it.
+fn Course.is_sitting_out_delay(self, report: Waypoint, found: Match) -> Bool {
+  origin = @filed.waypoints[@origin()]
+  is_waiting(report, origin)
+    and found.shares_pass(origin.point, @filed.waypoints[0].point.km_to(origin.point))
+}
+
+// The flight has yet to fly any of `route`. If its service was to begin before that route does, it
+// keeps service meanwhile, for exactly where it is.
+fn Course.waiting_to_fly(self, take route: Route, report: Waypoint) -> Course {
+  keeps_service = @expected.start_time() < route.start_time()
+  expected = if keeps_service { Route.new([report] + route.waypoints) } else { route }
+  track = Track.at_start(route)
+  @repositioned(route, expected, track)
 }
 
 // A position in a hold leaves the schedule as it is.
 fn Course.holding(self, report: Waypoint, found: Match) -> Course {
   ahead = @filed.waypoints[found.next - 1..].filter(waypoint => waypoint.time > report.time)
-  Course { filed: @filed, expected: Route.new([report] + ahead), start: @start, track: found.track }
+  @repositioned(@filed, Route.new([report] + ahead), found.track)
 }
 
 // The flight goes from a reported position to its next waypoint, and on from there at its filed
@@ -152,7 +137,14 @@ fn Course.flying_on(self, report: Waypoint, found: Match) -> Course {
   reached = report.time + max(time_to_finish_leg(from, to, found.due, report.point), 1s)
   filed = @filed.shifted(reached - to.time)
   expected = Route.new([report] + filed.waypoints[found.next..])
-  Course { filed, expected, start: @start, track: found.track }
+  @repositioned(filed, expected, found.track)
+}
+
+// Changes all that a position may. A flight that it brings in before its earliest arrival waits at
+// its last waypoint.
+fn Course.repositioned(self, take filed: Route, take ahead: Route, track: Track) -> Course {
+  expected = if @earliest_arrival is some(earliest) { ahead.waiting_until(earliest) } else { ahead }
+  Course { ..self, filed, expected, track }
 }
 
 // The flight is at `point`, which has been matched to `due` on the leg.
