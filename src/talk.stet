@@ -116,10 +116,11 @@ fn run_call(
   loop {
     invariant has_sent_each_plan()
 
-    update_until_input(edit connection, network, edit call)
-
     // A mistake in one message doesn't cost a flight in the air its capacity.
-    reply = answer(edit connection, network, edit call) catch Refusal(refusal) {
+    reply = {
+      line = next_line(edit connection, network, edit call)
+      answer(network, edit call, line)
+    } catch Refusal(refusal) {
       Reply.error(refusal)
     }
 
@@ -129,21 +130,6 @@ fn run_call(
   }
 }
 
-fn update_until_input(edit connection: listener.Connection, network: Network, edit call: Call) {
-  loop {
-    invariant has_sent_each_plan()
-
-    send_updates(edit connection, network, edit call)
-    connection.mark_idle()
-    timeout = call.time_to_retry()
-    if connection.wait_for_input_or(minute_began, timeout, () => call.is_due_a_check()) is :input {
-      return
-    }
-  }
-}
-
-// Does whatever has come due. It's called before each wait for input, even partway through a line,
-// since that line may turn out to be refused.
 fn send_updates(edit connection: listener.Connection, network: Network, edit call: Call) {
   if call.time_to_retry() <= 0s {
     if call.flight.improve(network, Clock.now()) {
@@ -178,9 +164,28 @@ fn check_units(edit connection: listener.Connection, network: Network, edit call
   }
 }
 
-// Reads the line that has begun to arrive. The call gets its updates meanwhile.
-fn read_line(edit connection: listener.Connection, network: Network, edit call: Call) -> List<u8> {
-  deadline = Clock.monotonic() + max_line_time
+// Waits for the call's next line, for however long it's silent, and reads it.
+fn next_line(edit connection: listener.Connection, network: Network, edit call: Call) -> List<u8> {
+  // Neither waiting nor a line that's too long changes what the flight asks for, or what it's told.
+  claim Flight.change_ask never called and call.has_units == old call.has_units
+
+  while wait_for(:new_line, edit connection, network, edit call) is not :input {
+    invariant has_sent_each_plan()
+  }
+
+  began = Clock.monotonic()
+  buffer_line(edit connection, network, edit call)
+  _ = tasks.yield_now()  // A fast sender may never make this call wait.
+  connection.read_line(max_line_size) catch listener.EndReason.too_long {
+    skip_line(edit connection, network, edit call, began)
+    fail line_too_long
+  }
+}
+
+// Waits until the line has arrived in full, or is known to be too long. If that takes over
+// `max_line_time`, the wait fails and ends the call, since that's the listener's limit for a
+// request.
+fn buffer_line(edit connection: listener.Connection, network: Network, edit call: Call) {
   var searched = 0
 
   // Past this size, it's too long even if it ends in CR LF.
@@ -189,43 +194,58 @@ fn read_line(edit connection: listener.Connection, network: Network, edit call: 
     invariant has_sent_each_plan()
 
     searched = connection.buffered_size()
-    send_updates(edit connection, network, edit call)
-    timeout = call.time_to_retry()
-    _ = connection.wait_for_more_input_or(minute_began, timeout, () => call.is_due_a_check())
-  }
-
-  _ = tasks.yield_now()  // A fast sender may never make this call wait.
-  connection.read_line(max_line_size) catch listener.EndReason.too_long {
-    skip_line(edit connection, network, edit call, deadline)
-    fail line_too_long
+    _ = wait_for(:more_of_line, edit connection, network, edit call)
   }
 }
 
-// The listener's own `skip_line` would hold up an update, and its time limit would start again
-// after one. As in the listener's limit, time that other calls held this one up doesn't count.
+// Drops a line that's too long, and ends the call if that line takes over `max_line_time`. The
+// listener's own `skip_line` would hold up an update, and its time limit would start again after
+// one. As in the listener's limit, time that other calls held this one up doesn't count.
 fn skip_line(
   edit connection: listener.Connection,
   network: Network,
   edit call: Call,
-  deadline: MonotonicTime,
+  line_began: MonotonicTime,
 ) {
-  var time_left = max(deadline - Clock.monotonic(), max_skip_step)
+  var time_left = max(line_began + max_line_time - Clock.monotonic(), max_skip_step)
   loop {
     invariant has_sent_each_plan()
 
-    began = Clock.monotonic()
+    step_began = Clock.monotonic()
     if connection.buffered().find('\n') is some(end) { return connection.skip(end + 1) }
     connection.skip(connection.buffered_size())
     _ = tasks.yield_now()  // A fast sender may never make this call wait.
-    send_updates(edit connection, network, edit call)
-    if time_left <= 0s { fail listener.EndReason.idle }
-    timeout = min(min(time_left, max_skip_step), call.time_to_retry())
-    _ = connection.wait_for_input_or(minute_began, timeout, () => call.is_due_a_check())
-    time_left = time_left - min(Clock.monotonic() - began, max_skip_step)
+    _ = wait_for(:more_to_skip(time_left), edit connection, network, edit call)
+    time_left = time_left - min(Clock.monotonic() - step_began, max_skip_step)
   }
 }
 
-fn answer(edit connection: listener.Connection, network: Network, edit call: Call) -> Reply {
+type Awaited = new_line | more_of_line | more_to_skip(time_left: Duration)
+
+// Sends the updates that are due, and then waits until there's input or another may be due. That
+// goes on even partway through a line, since the line may turn out to be refused.
+fn wait_for(
+  awaited: Awaited,
+  edit connection: listener.Connection,
+  network: Network,
+  edit call: Call,
+) -> listener.InputWaitResult {
+  send_updates(edit connection, network, edit call)
+  var timeout = call.time_to_retry()
+  match awaited {
+    :new_line => connection.mark_idle()
+    :more_of_line =>
+      return connection.wait_for_more_input_or(minute_began, timeout, () => call.is_due_a_check())
+    :more_to_skip(time_left) => {
+      if time_left <= 0s { fail listener.EndReason.idle }
+      timeout = min(timeout, min(time_left, max_skip_step))
+    }
+  }
+
+  connection.wait_for_input_or(minute_began, timeout, () => call.is_due_a_check())
+}
+
+fn answer(network: Network, edit call: Call, line: [u8]) -> Reply {
   // A flight's ask is only changed to what a `demand` gave, and never by a line that's refused.
   claim before Flight.change_ask(_, _, ask, _) { last protocol.parse returned :demand(ask) }
   claim if fails {
@@ -236,7 +256,7 @@ fn answer(edit connection: listener.Connection, network: Network, edit call: Cal
   claim after protocol.parse(_) returned :demand(ask) { Flight.change_ask(_, _, ask, _) called }
   claim if Flight.change_ask called { succeeds and result is :plan(_) and call.has_units }
 
-  news: News = match protocol.parse(read_line(edit connection, network, edit call)) {
+  news: News = match protocol.parse(line) {
     :open(_) => fail Refusal { code: :already_open, message: "a call has one flight" }
     :delay(delay) => :delay(1m * delay.minutes)
     :divert(divert) => :diversion(divert.route.map(waypoint => waypoint.on_earth()))
