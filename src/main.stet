@@ -9,6 +9,7 @@ import server/config
 import server/listener
 import ./flight
 import ./ledger { Bookings, Ledger }
+import ./lines
 import ./network { Network }
 import ./talk
 
@@ -46,7 +47,7 @@ fn main() {
       port => Console.line("listening on {address.line_with_port(port)}"),
       connection => talk.handle_connection(edit connection, network, tokens),
       talk.send_goodbye,
-      background: talk.announce_minutes,
+      background: lines.announce_minutes,
     )
     if not has_listened { tasks.quit(1) }
   }
