@@ -24,6 +24,14 @@ const three_beams = `
 
 fn with_server(scenario: fn()) { with_beams(three_beams, scenario) }
 
+// Begins the scenario this long after 09:00.
+fn with_server_at(past_nine: Duration, scenario: fn()) {
+  with_server(() => {
+    wait_until("09:00", past_nine)
+    scenario()
+  })
+}
+
 fn with_beams(beams: Str, scenario: fn()) {
   scenarios.run(
     main,
@@ -81,20 +89,36 @@ fn send_last(connection: Str, line: Str) -> List<Text> {
   summarize(reply.bytes())
 }
 
-fn receive(connection: Str) -> List<Text> { summarize(write_bytes(connection, "", 1s).bytes()) }
+// Returns what a call has been sent, or is sent within `timeout`.
+fn receive(connection: Str, timeout: Duration = 100ms) -> List<Text> {
+  summarize(write_bytes(connection, "", timeout).bytes())
+}
 
 data Stop is json.Json { time: Text, lat: F64 = 0.0, lon: F64 }
 
 fn stop(time: Str, lon: F64, lat: F64 = 0.0) -> Stop { Stop { time: today_at(time), lat, lon } }
 
-fn open(flight: Str, demand: Int = 4, route: [Stop] = eastbound()) -> Text {
+// An `open` to which more fields can be added.
+fn open_object(flight: Str, demand: Int, route: [Stop]) -> json.Writer {
   json.object()
     .put("type", "open")
     .put("token", token)
     .put("flight", flight)
     .put("demand", demand)
     .put("route", route)
-    .finish()
+}
+
+fn open(flight: Str, demand: Int = 4, route: [Stop] = eastbound()) -> Text {
+  open_object(flight, demand, route).finish()
+}
+
+fn open_sharing(flight: Str, demand: Int, least: Int, route: [Stop] = under_way()) -> Text {
+  open_object(flight, demand, route).put("least", least).finish()
+}
+
+// `least` is any JSON at all.
+fn open_with_raw_least(flight: Str, demand: Int, least: Str) -> Text {
+  open_object(flight, demand, under_way()).put("least", json.decode<json.RawJson>(least)).finish()
 }
 
 // It flies a degree in five minutes, and is halfway between two beams at 09:27 and at 10:02.
@@ -173,12 +197,12 @@ test "capacity that's freed goes to one silent flight that was short of it" with
     expect send("c", open("BA3", 4, [stop("09:40", 7.0), stop("09:50", 7.0)]))
       == ["lost 09:40-09:50 no_capacity"]
     wait(3m)
-    expect receive("b") == []
+    expect receive("b", 1s) == []
 
     close("a")
     wait(1m)
     expect receive("b") == ["update"] + eastbound_plan
-    expect receive("c") == []
+    expect receive("c", 1s) == []
   })
 }
 
@@ -355,7 +379,7 @@ test "a delay into another flight's minutes costs only the delayed flight" with 
     expect send("b", open("BA2", 4, [stop("09:30", 7.0), stop("10:00", 7.0)]))
       == ["09:30-10:00 middle"]
     expect send("b", delay(10)) == ["09:40-10:00 middle", "lost 10:00-10:10 no_capacity"]
-    expect receive("a") == []
+    expect receive("a", 1s) == []
   })
 }
 
@@ -484,9 +508,9 @@ fn wait_until(time_of_day: Str, seconds: Duration = 0s) {
   wait((time.parse(today_at(time_of_day)) else panic("not a time")) + seconds - Clock.now())
 }
 
-// Sends a position at its own time.
-fn report(connection: Str, time: Str, lon: F64) -> List<Text> {
-  wait_until(time)
+// Waits until a position is `age` old, and then sends it.
+fn report(connection: Str, time: Str, lon: F64, age: Duration = 0s) -> List<Text> {
+  wait_until(time, age)
   send(connection, position(time, lon))
 }
 
@@ -560,7 +584,7 @@ test "a wait for the earliest arrival is warned of if the beam is full" with sce
     expect send("b", open("G", 10, parked)) == ["10:30-11:30 east"]
     plan = open_and_delay("a")
     expect plan.last_items(2) == ["10:06-10:30 east", "lost 10:30-11:10 no_capacity"]
-    expect receive("b") == []
+    expect receive("b", 1s) == []
     expect send("b", position("09:10", 14.0)) == ["10:30-11:30 east"]
   })
 }
@@ -794,14 +818,6 @@ test "the server doesn't start without tokens, or with a bad beam file" with sce
   })
 }
 
-fn with_least(line: Str, least: Str) -> Text {
-  line.replace(`"route"`, "\"least\":{least},\"route\"")
-}
-
-fn open_sharing(flight: Str, demand: Int, least: Int, route: [Stop] = under_way()) -> Text {
-  with_least(open(flight, demand, route), "{least}")
-}
-
 fn parked_at(lon: F64, from: Str = "08:50", until: Str = "10:00") -> List<Stop> {
   [stop(from, lon), stop(until, lon)]
 }
@@ -828,14 +844,14 @@ test "a flight alone has its demand outside handovers, and is told so if it gave
     close("b")
     expect send("c", open("A", 4, under_way())) == usual_plan
     close("c")
-    expect send("d", with_least(open("A", 4, under_way()), "null")) == usual_plan
+    expect send("d", open_with_raw_least("A", 4, "null")) == usual_plan
   })
 }
 
 test "a least that isn't a whole number from 1 to the demand books nothing" with scenarios {
   least = each("0", "5", "1.5", "-1", `"2"`)
   with_server(() => {
-    expect send_last("a", with_least(open("A", 4, under_way()), least)) == ["error bad_message"]
+    expect send_last("a", open_with_raw_least("A", 4, least)) == ["error bad_message"]
     expect send("b", open("A", 6, under_way())) == usual_plan
   })
 }
@@ -859,17 +875,6 @@ test "a beam of a billion units is shared to the last one, for 70 hours" with sc
   })
 }
 
-// The ticket's cases begin at 09:00:10.
-fn with_sharing(scenario: fn()) {
-  with_server(() => {
-    wait_until("09:00", 10s)
-    scenario()
-  })
-}
-
-// Returns what a call has been sent, without waiting long for more.
-fn sent_to(connection: Str) -> List<Text> { summarize(write_bytes(connection, "", 100ms).bytes()) }
-
 fn update(steps: [Text]) -> List<Text> { ["update"] + steps }
 
 fn open_three_on_the_crossing() {
@@ -877,20 +882,20 @@ fn open_three_on_the_crossing() {
   expect send("b", open_sharing("B", 4, 2)) == usual_plan_with([4, 2, 3, 2, 4])
   expect send("c", open_sharing("C", 4, 2)) == usual_plan_with([3, 2, 2, 2, 3])
   wait_until("09:00", 59s)
-  expect sent_to("a") == [] and sent_to("b") == []
+  expect receive("a") == [] and receive("b") == []
 
   wait_until("09:01")
-  expect sent_to("a") == update(usual_plan_with([4, 2, 2, 2, 4]))
-  expect sent_to("b") == update(usual_plan_with([3, 2, 2, 2, 3]))
-  expect sent_to("c") == []
+  expect receive("a") == update(usual_plan_with([4, 2, 2, 2, 4]))
+  expect receive("b") == update(usual_plan_with([3, 2, 2, 2, 3]))
+  expect receive("c") == []
 }
 
 test "as a minute begins, each call whose units have changed is told" with scenarios {
-  with_sharing(open_three_on_the_crossing)
+  with_server_at(10s, open_three_on_the_crossing)
 }
 
 test "a silent call that's sharing still wins back lost minutes" with scenarios {
-  with_sharing(() => {
+  with_server_at(10s, () => {
     open_three_on_the_crossing()
     wait_until("09:01", 30s)
     expect send("d", open_sharing("D", 4, 2)) == [
@@ -902,18 +907,18 @@ test "a silent call that's sharing still wins back lost minutes" with scenarios 
     ]
 
     wait_until("09:02")
-    expect sent_to("a")[..3] == update(["09:01-09:02 west 4", "09:02-09:14 west 3"])
-    expect sent_to("b") == []
-    expect sent_to("c")[..3] == update(["09:01-09:02 west 3", "09:02-09:14 west 2"])
+    expect receive("a")[..3] == update(["09:01-09:02 west 4", "09:02-09:14 west 3"])
+    expect receive("b") == []
+    expect receive("c")[..3] == update(["09:01-09:02 west 3", "09:02-09:14 west 2"])
 
     wait_until("09:02", 40s)
     expect send_last("c", end) == ["ended"]
     wait_until("09:03")
-    expect sent_to("d")[..3] == update(["09:02-09:03 west 2", "09:03-09:14 west 3"])
+    expect receive("d")[..3] == update(["09:02-09:03 west 2", "09:03-09:14 west 3"])
 
     // That update doesn't put off its next look for freed capacity.
     wait_until("09:03", 31s)
-    expect sent_to("d") == update(
+    expect receive("d") == update(
       ["09:02-09:03 west 2", "09:03-09:14 west 3"] + usual_plan_with([3, 2, 2, 2, 3])[1..]
     )
   })
@@ -921,20 +926,20 @@ test "a silent call that's sharing still wins back lost minutes" with scenarios 
 
 test "a flight with no least takes its demand from what's spare, and gets no updates"
     with scenarios {
-  with_sharing(() => {
+  with_server_at(10s, () => {
     expect send("a", open_sharing("A", 6, 1)) == usual_plan_with([6, 1, 6, 1, 6])
     expect send("b", open("B", 4, under_way())) == usual_plan
     wait_until("09:01")
-    expect sent_to("a") == update(usual_plan_with([6, 1, 2, 1, 6]))
+    expect receive("a") == update(usual_plan_with([6, 1, 2, 1, 6]))
 
     wait_until("10:40")
-    expect sent_to("a") == [] and sent_to("b") == []
+    expect receive("a") == [] and receive("b") == []
   })
 }
 
 test "past steps give what a flight had, even once the other flight has ended" with scenarios {
   is_silent = each(true, false)
-  with_sharing(() => {
+  with_server_at(10s, () => {
     expect send("p", open_sharing("P", 6, 1, parked_at(7.0))) == ["09:01-10:00 middle 6"]
     for i in 1..=65 {
       wait_until("09:00", 7s + 10s * i)
@@ -946,7 +951,7 @@ test "past steps give what a flight had, even once the other flight has ended" w
     }
 
     wait_until("09:11")
-    expect sent_to("p") == update(["09:01-09:11 middle 6", "09:11-10:00 middle 3"])
+    expect receive("p") == update(["09:01-09:11 middle 6", "09:11-10:00 middle 3"])
 
     wait_until("09:20", 30s)
     close("q")
@@ -954,24 +959,24 @@ test "past steps give what a flight had, even once the other flight has ended" w
     expect send("p", position("09:20", 7.0).replace("09:20:00", "09:20:40"))
       == ["09:01-09:11 middle 6", "09:11-09:21 middle 3", "09:21-10:00 middle 6"]
     wait(5m)
-    expect sent_to("p") == []
+    expect receive("p") == []
   })
 }
 
 test "the shares follow a delay, and a change that's undone within a minute isn't told"
     with scenarios {
-  with_sharing(() => {
+  with_server_at(10s, () => {
     _ = send("p", open_sharing("P", 6, 1, parked_at(7.0)))
     expect send("q", open_sharing("Q", 6, 4, parked_at(7.0, "09:20", "09:30")))
       == ["09:20-09:30 middle 4"]
     wait_until("09:01")
-    expect sent_to("p")
+    expect receive("p")
       == update(["09:01-09:20 middle 6", "09:20-09:30 middle 2", "09:30-10:00 middle 6"])
 
     wait_until("09:05", 30s)
     expect send("q", delay(10)) == ["09:30-09:40 middle 4"]
     wait_until("09:06")
-    expect sent_to("p")
+    expect receive("p")
       == update(["09:01-09:30 middle 6", "09:30-09:40 middle 2", "09:40-10:00 middle 6"])
 
     wait_until("09:07", 10s)
@@ -979,29 +984,29 @@ test "the shares follow a delay, and a change that's undone within a minute isn'
     wait_until("09:07", 20s)
     expect send_last("r", end) == ["ended"]
     wait_until("09:08", 5s)
-    expect sent_to("p") == [] and sent_to("q") == []
+    expect receive("p") == [] and receive("q") == []
   })
 }
 
 test "a flight that's reopened loses its place in a tie" with scenarios {
-  with_sharing(() => {
+  with_server_at(10s, () => {
     for name in ["x", "y"] { _ = send(name, open_sharing(name, 4, 1, parked_at(0.0))) }
     expect send("z", open_sharing("z", 4, 1, parked_at(0.0))) == ["09:01-10:00 west 3"]
     wait_until("09:01")
-    expect sent_to("x") == [] and sent_to("y") == update(["09:01-10:00 west 3"])
+    expect receive("x") == [] and receive("y") == update(["09:01-10:00 west 3"])
 
     wait_until("09:05", 10s)
     expect send_last("x", end) == ["ended"]
     wait_until("09:05", 20s)
     expect send("x2", open_sharing("x", 4, 1, parked_at(0.0))) == ["09:06-10:00 west 3"]
     wait_until("09:06")
-    expect sent_to("y") == update(["09:01-09:06 west 3", "09:06-10:00 west 4"])
-    expect sent_to("x2") == [] and sent_to("z") == []
+    expect receive("y") == update(["09:01-09:06 west 3", "09:06-10:00 west 4"])
+    expect receive("x2") == [] and receive("z") == []
   })
 }
 
 test "an update's warnings begin with the current minute, though no line was taken" with scenarios {
-  with_sharing(() => {
+  with_server_at(10s, () => {
     southbound = [stop("09:00", 7.0, 6.0), stop("09:30", 7.0)]
     expect send("p", open_sharing("P", 6, 1, southbound))
       == ["09:08-09:30 middle 6", "lost 09:01-09:08 no_coverage"]
@@ -1012,13 +1017,13 @@ test "an update's warnings begin with the current minute, though no line was tak
 
     _ = send("q", open("Q", 2, parked_at(7.0)))
     wait_until("09:05")
-    expect sent_to("p") == update(["09:08-09:30 middle 4", "lost 09:05-09:08 no_coverage"])
+    expect receive("p") == update(["09:08-09:30 middle 4", "lost 09:05-09:08 no_coverage"])
   })
 }
 
 test "updates keep to the clock when it's set, and setting it back doesn't reopen past units"
     with scenarios {
-  with_sharing(() => {
+  with_server_at(10s, () => {
     for name in ["p", "q"] { _ = send(name, open_sharing(name, 6, 1, parked_at(7.0))) }
     move_clock(30s)
     wait_until("09:01")
@@ -1040,14 +1045,14 @@ fn lower_units_during(beginning: Str) {
   _ = write_bytes("p", beginning, 1s)
   _ = send("q", open("Q", 2, parked_at(7.0)))
   wait_until("09:01")
-  expect sent_to("p") == update(["09:01-10:00 middle 4"])
+  expect receive("p") == update(["09:01-10:00 middle 4"])
 }
 
 test "a call that's partway through a line is told of its units, and can finish the line"
     with scenarios {
   (padding, reply) =
     each((0, "ended"), (300_000, "error bad_message"), (900_000, "error bad_message"))
-  with_sharing(() => {
+  with_server_at(10s, () => {
     lower_units_during(" ".repeat(padding) + end[..5])
     wait_until("09:01", 25s)
     expect send("p", end[5..]) == [reply]
@@ -1056,7 +1061,7 @@ test "a call that's partway through a line is told of its units, and can finish 
 
 test "an update gives a call no more time to finish its line" with scenarios {
   (beginning, drip) = (each(1, 300_000), each(0, 1, 300_000))
-  with_sharing(() => {
+  with_server_at(10s, () => {
     lower_units_during(" ".repeat(beginning))
     wait_until("09:01", 25s)
     expect not write_bytes("p", " ".repeat(drip), 1s).is_closed()
@@ -1067,7 +1072,7 @@ test "an update gives a call no more time to finish its line" with scenarios {
 
 test "a call that has had an update partway through a line is told of a shutdown" with scenarios {
   beginning = each(1, 300_000)
-  with_sharing(() => {
+  with_server_at(10s, () => {
     lower_units_during(" ".repeat(beginning))
     send_sigterm()
     wait(5s)
@@ -1076,7 +1081,7 @@ test "a call that has had an update partway through a line is told of a shutdown
 }
 
 test "calls that open and end at once are left with shares that fill the beam" with scenarios {
-  with_sharing(() => {
+  with_server_at(10s, () => {
     _ = send("old", open_sharing("old", 10, 1, parked_at(0.0)))
     replies = simulate(only: [], () => tasks.map_index(4, i => {
       if i == 3 { return send_last("old", end) }
@@ -1084,7 +1089,7 @@ test "calls that open and end at once are left with shares that fill the beam" w
     }))
 
     wait_until("09:01")
-    latest = List.filled_by(3, i => (replies[i] + sent_to("call-{i}")).last() else "")
+    latest = List.filled_by(3, i => (replies[i] + receive("call-{i}")).last() else "")
     expect latest.sorted() == ["09:01-10:00 west 3", "09:01-10:00 west 3", "09:01-10:00 west 4"]
   })
 }
@@ -1094,7 +1099,7 @@ fn ask_for(demand: Int, least: Int) -> Text {
 }
 
 test "a new demand applies from the next minute, and past steps keep their units" with scenarios {
-  with_sharing(() => {
+  with_server_at(10s, () => {
     _ = send("a", open_sharing("A", 4, 2))
     wait_until("09:05", 30s)
     west: List<Text> = ["09:01-09:06 west 4", "09:06-09:14 west 8"]
@@ -1111,12 +1116,12 @@ test "a new demand applies from the next minute, and past steps keep their units
       ]
 
     wait_until("10:40")
-    expect sent_to("a") == []
+    expect receive("a") == []
   })
 }
 
 test "a refused demand changes nothing, and one that's taken brings units" with scenarios {
-  with_sharing(() => {
+  with_server_at(10s, () => {
     _ = send("a", open("A", 4, under_way()))
     wait_until("09:05", 30s)
     for fields in [
@@ -1139,18 +1144,18 @@ test "a refused demand changes nothing, and one that's taken brings units" with 
 }
 
 test "a larger least lowers another flight's units, and that call is told" with scenarios {
-  with_sharing(() => {
+  with_server_at(10s, () => {
     for name in ["p", "q"] { _ = send(name, open_sharing(name, 6, 1, parked_at(7.0))) }
     wait_until("09:10", 30s)
-    expect sent_to("p") == update(["09:01-10:00 middle 3"])
+    expect receive("p") == update(["09:01-10:00 middle 3"])
     expect send("q", ask_for(6, 5)) == ["09:01-09:11 middle 3", "09:11-10:00 middle 5"]
     wait_until("09:11")
-    expect sent_to("p") == update(["09:01-09:11 middle 3", "09:11-10:00 middle 1"])
+    expect receive("p") == update(["09:01-09:11 middle 3", "09:11-10:00 middle 1"])
   })
 }
 
 test "a least that doesn't fit is warned of, and costs no other flight anything" with scenarios {
-  with_sharing(() => {
+  with_server_at(10s, () => {
     _ = send("p", open("P", 4, parked_at(7.0)))
     _ = send("q", open_sharing("Q", 2, 2, parked_at(7.0)))
     wait_until("09:10", 30s)
@@ -1159,38 +1164,38 @@ test "a least that doesn't fit is warned of, and costs no other flight anything"
     expect send("q", ask_for(3, 2))
       == ["09:01-09:11 middle 2", "09:21-10:00 middle 2", "lost 09:20-09:21 no_capacity"]
     wait_until("10:10")
-    expect sent_to("p") == []
+    expect receive("p") == []
   })
 }
 
 test "room that a smaller least frees goes to a silent flight" with scenarios {
-  with_sharing(() => {
+  with_server_at(10s, () => {
     _ = send("p", open_sharing("P", 6, 6, parked_at(7.0)))
     expect send("q", open_sharing("Q", 3, 2, parked_at(7.0))) == ["lost 09:01-10:00 no_capacity"]
     wait_until("09:10", 30s)
     expect send("p", ask_for(6, 4)) == ["09:01-10:00 middle 6"]
     wait_until("09:13")
-    expect sent_to("q") == update(["09:12-10:00 middle 2", "lost 09:11-09:12 switching"])
-    expect sent_to("p") == update(["09:01-09:12 middle 6", "09:12-10:00 middle 4"])
+    expect receive("q") == update(["09:12-10:00 middle 2", "lost 09:11-09:12 switching"])
+    expect receive("p") == update(["09:01-09:12 middle 6", "09:12-10:00 middle 4"])
   })
 }
 
 test "a flight that only begins to share later keeps its place in a tie" with scenarios {
   first = each(open_sharing("X", 3, 3, parked_at(0.0)), open("X", 3, parked_at(0.0)))
-  with_sharing(() => {
+  with_server_at(10s, () => {
     _ = send("x", first)
     expect send("y", open_sharing("Y", 4, 1, parked_at(0.0))) == ["09:01-10:00 west 4"]
     expect send("z", open_sharing("Z", 4, 1, parked_at(0.0))) == ["09:01-10:00 west 3"]
     wait_until("09:05", 10s)
     expect send("x", ask_for(4, 1)) == ["09:01-09:06 west 3", "09:06-10:00 west 4"]
     wait_until("09:06")
-    expect sent_to("y") == update(["09:01-09:06 west 4", "09:06-10:00 west 3"])
-    expect sent_to("x") == [] and sent_to("z") == []
+    expect receive("y") == update(["09:01-09:06 west 4", "09:06-10:00 west 3"])
+    expect receive("x") == [] and receive("z") == []
   })
 }
 
 test "a demand says nothing of where the flight is" with scenarios {
-  with_sharing(() => {
+  with_server_at(10s, () => {
     _ = send("p", open_sharing("P", 2, 1, parked_at(7.0, "09:20", "09:30")))
     wait_until("09:05", 30s)
     expect send("p", ask_for(5, 2)) == ["09:20-09:30 middle 5"]
@@ -1212,7 +1217,7 @@ test "a demand leaves the handover under way as it was, whether or not its least
     (7, 7, "09:17-09:22 west 7"),  // Middle can never carry this.
   )
 
-  with_sharing(() => {
+  with_server_at(10s, () => {
     _ = send("a", open_sharing("A", 4, 2))
     wait_until("09:14", 30s)
     expect send("a", ask_for(demand, least))[..3]
@@ -1224,15 +1229,15 @@ test "a demand leaves the handover under way as it was, whether or not its least
 }
 
 test "a call that opened with no least gets updates once it has sent a demand" with scenarios {
-  with_sharing(() => {
+  with_server_at(10s, () => {
     _ = send("p", open("P", 2, parked_at(7.0)))
     wait_until("09:05", 10s)
     expect send("p", ask_for(6, 1)) == ["09:01-09:06 middle 2", "09:06-10:00 middle 6"]
     _ = send("q", open("Q", 2, parked_at(7.0)))
     wait_until("09:05", 59s)
-    expect sent_to("p") == []
+    expect receive("p") == []
     wait_until("09:06")
-    expect sent_to("p") == update(["09:01-09:06 middle 2", "09:06-10:00 middle 4"])
+    expect receive("p") == update(["09:01-09:06 middle 2", "09:06-10:00 middle 4"])
     expect send("p", delay(5))
       == ["09:01-09:06 middle 2", "09:06-10:00 middle 4", "10:00-10:05 middle 6"]
   })
@@ -1249,7 +1254,7 @@ test "a demand keeps the earliest arrival, and doesn't let an old position in" w
 
 test "a demand that's sent after the arrival holds if the flight turns out to be late"
     with scenarios {
-  with_sharing(() => {
+  with_server_at(10s, () => {
     _ = send("p", open("P", 2, parked_at(7.0)))
     wait_until("11:30", 10s)
     expect send("p", ask_for(5, 3)) == ["09:01-10:00 middle 2"]
@@ -1259,7 +1264,7 @@ test "a demand that's sent after the arrival holds if the flight turns out to be
 }
 
 test "setting the clock back doesn't let a demand change the past" with scenarios {
-  with_sharing(() => {
+  with_server_at(10s, () => {
     _ = send("p", open_sharing("P", 6, 1, parked_at(7.0)))
     wait_until("09:30", 10s)
     move_clock(-15m)
@@ -1268,7 +1273,7 @@ test "setting the clock back doesn't let a demand change the past" with scenario
 }
 
 test "of flights that raise their leasts at once, one gets the room" with scenarios {
-  with_sharing(() => {
+  with_server_at(10s, () => {
     for i in 0..3 { _ = send("call-{i}", open("F{i}", 2, parked_at(0.0))) }
     plans = simulate(only: [], () => tasks.map_index(3, i => send("call-{i}", ask_for(6, 6))))
     expect plans.count(plan => plan == ["09:01-10:00 west 6"]) == 1
@@ -1411,13 +1416,6 @@ fn time_at(minutes_past_nine: Int) -> Text {
   "{(9 + minutes_past_nine / 60).zero_pad(2)}:{(minutes_past_nine % 60).zero_pad(2)}"
 }
 
-// Sends a position ten seconds after its time, and returns the reply without any update before it.
-fn report_late(connection: Str, time: Str, lon: F64) -> List<Text> {
-  wait_until(time, 10s)
-  _ = sent_to(connection)
-  send(connection, position(time, lon))
-}
-
 fn round_trip() -> List<Stop> {
   [stop("07:10", 0.0), stop("08:50", 14.0), stop("10:30", 0.0)]
 }
@@ -1436,36 +1434,36 @@ fn homeward_plan(arrival: Int) -> List<Text> {
 }
 
 test "a round trip that's delayed on its way home stays on its way home" with scenarios {
-  with_sharing(() => {
+  with_server_at(10s, () => {
     _ = send("a", open("F", 4, round_trip()))
     _ = send("a", position("09:00", 12.6))
     expect send("a", delay(30)) == homeward_plan(120)
-    for minute in 1..30 { _ = report_late("a", time_at(minute), 12.6) }
+    for minute in 1..30 { _ = report("a", time_at(minute), 12.6, 10s) }
     for minute in 30..120 {
-      expect report_late("a", time_at(minute), 0.14 * F64(120 - minute)) == homeward_plan(120)
+      expect report("a", time_at(minute), 0.14 * F64(120 - minute), 10s) == homeward_plan(120)
     }
   })
 }
 
 test "a round trip that turns short of its waypoint is followed home" with scenarios {
-  with_sharing(() => {
+  with_server_at(10s, () => {
     _ = send("a", open("F", 4, [stop("07:25", 0.0), stop("09:05", 14.0), stop("10:45", 0.0)]))
     for minute in 0..=4 {
-      _ = report_late("a", time_at(minute), 13.3 + 0.14 * F64(minute))
+      _ = report("a", time_at(minute), 13.3 + 0.14 * F64(minute), 10s)
     }
 
     for minute in 5..103 {
-      expect report_late("a", time_at(minute), 0.14 * F64(103 - minute)) == homeward_plan(103)
+      expect report("a", time_at(minute), 0.14 * F64(103 - minute), 10s) == homeward_plan(103)
     }
   })
 }
 
 test "a late round trip that's first taken to be homeward is found to be outbound" with scenarios {
-  with_sharing(() => {
+  with_server_at(10s, () => {
     _ = send("a", open("F", 4, round_trip()))
     expect send("a", position("09:00", 12.6)) == homeward_plan(90)
-    _ = report_late("a", "09:01", 12.74)
-    expect report_late("a", "09:02", 12.88) == homeward_plan(110)
+    _ = report("a", "09:01", 12.74, 10s)
+    expect report("a", "09:02", 12.88, 10s) == homeward_plan(110)
   })
 }
 
@@ -1473,11 +1471,11 @@ test "a flight that's stuck at its stopover keeps its new departure when it repo
     with scenarios {
   route = [stop("07:00", 0.0), stop("07:50", 7.0), stop("08:45", 7.0), stop("09:35", 14.0)]
   plan: List<Text> = ["09:01-11:24 middle", "11:24-11:26 middle>east", "11:26-11:50 east"]
-  with_sharing(() => {
+  with_server_at(10s, () => {
     _ = send("a", open("F", 4, route))
     _ = send("a", divert([stop("11:00", 7.0), stop("11:50", 14.0)]))
     expect send("a", position("09:00", 7.0)) == plan
-    expect report_late("a", "09:01", 7.0) == plan
+    expect report("a", "09:01", 7.0, 10s) == plan
   })
 }
 
@@ -1494,18 +1492,18 @@ const plan_from_the_gate: List<Text> = [
 
 test "a flight that has turned back keeps its new departure when it reports from the gate"
     with scenarios {
-  with_sharing(() => {
+  with_server_at(10s, () => {
     _ = send("a", open("F", 4, [stop("08:30", 0.0), stop("10:10", 14.0)]))
     _ = send("a", position("09:00", 4.2))
     _ = send("a", divert([stop("09:30", 0.0)]))
-    _ = report_late("a", "09:10", 2.8)
+    _ = report("a", "09:10", 2.8, 10s)
     _ = send("a", divert(leaving_at_eleven()))
-    expect report_late("a", "09:30", 0.0) == plan_from_the_gate
+    expect report("a", "09:30", 0.0, 10s) == plan_from_the_gate
   })
 }
 
 test "a position from just before a diversion puts an overdue flight at its gate" with scenarios {
-  with_sharing(() => {
+  with_server_at(10s, () => {
     _ = send("a", open("F", 4, [stop("08:00", 0.0), stop("09:40", 14.0)]))
     _ = send("a", divert(leaving_at_eleven()))
     expect send("a", position("09:00", 0.0)) == plan_from_the_gate
@@ -1513,27 +1511,27 @@ test "a position from just before a diversion puts an overdue flight at its gate
 }
 
 test "a position from the gate puts right a stray one" with scenarios {
-  with_sharing(() => {
+  with_server_at(10s, () => {
     _ = send("a", open("F", 4, leaving_at_eleven()))
     expect end_of(send("a", position("09:00", -3.0))) == "11:03 east"
-    expect report_late("a", "09:25", 0.0) == plan_from_the_gate
+    expect report("a", "09:25", 0.0, 10s) == plan_from_the_gate
   })
 }
 
 test "a delay after a stray position still adds to the departure time" with scenarios {
-  with_sharing(() => {
+  with_server_at(10s, () => {
     _ = send("a", open("F", 4, leaving_at_eleven()))
     _ = send("a", position("09:00", -3.0))
     wait_until("09:10", 10s)
     _ = send("a", delay(30))
-    expect end_of(report_late("a", "09:25", 0.0)) == "13:10 east"
+    expect end_of(report("a", "09:25", 0.0, 10s)) == "13:10 east"
   })
 }
 
 test "a position from beyond the gate is still an early departure" with scenarios {
-  with_sharing(() => {
+  with_server_at(10s, () => {
     _ = send("a", open("F", 4, leaving_at_eleven()))
-    expect report_late("a", "10:51", 0.14).last_items(2)
+    expect report("a", "10:51", 0.14, 10s).last_items(2)
       == ["12:06-12:30 east", "lost 10:51-10:52 switching"]
   })
 }
@@ -1546,7 +1544,7 @@ fn open_one_without_service() {
 
 test "a flight that keeps sending refused lines still wins back service" with scenarios {
   (line, code) = each((ask_for(4, 0), "bad_message"), (position("07:00", 7.0), "bad_position"))
-  with_sharing(() => {
+  with_server_at(10s, () => {
     open_one_without_service()
     var replies = List<Text>()
     for i in 0..25 {
@@ -1612,7 +1610,7 @@ test "whatever lines are refused, and however they arrive, service is won back a
   freed_at = rng.below(120)
   silence: List<Text> = List.filled(200, "")
   for parts in [silence, any_refused_lines(edit rng, 200)] {
-    with_sharing(() => logs.push(updates_while_sending(parts, freed_at)))
+    with_server_at(10s, () => logs.push(updates_while_sending(parts, freed_at)))
   }
 
   expect not logs[0].is_empty() and logs[1] == logs[0]
@@ -1620,7 +1618,7 @@ test "whatever lines are refused, and however they arrive, service is won back a
 
 test "lines that come in one write are answered in order, and none after an end" with scenarios {
   lines = [open("F", 4, under_way()), "", position("09:00", 1.4), end, delay(5)]
-  with_sharing(() => {
+  with_server_at(10s, () => {
     reply = write_bytes("a", lines.map(line => "{line}\r\n").join(""), 1s)
     expect summarize(reply.bytes()) == usual_plan + ["error bad_message"] + usual_plan + ["ended"]
     expect reply.is_closed()
@@ -1631,7 +1629,7 @@ test "a line may have 256 KB before its ending, and one that's longer is only re
     with scenarios {
   ending = each("", "\r")  // `send` adds the LF.
   line = position("09:00", 1.4)
-  with_sharing(() => {
+  with_server_at(10s, () => {
     _ = send("a", open("F", 4, under_way()))
     expect send("a", line.pad_end(262_144) + ending) == usual_plan
     expect send("a", line.pad_end(262_145) + ending) == ["error bad_message"]
@@ -1645,7 +1643,7 @@ test "a route's times may have any offset, and the plan's are in UTC" with scena
     Stop { time: "2027-03-01T02:30:00-08:00", lon: 14.0 },
   ]
 
-  with_sharing(() => {
+  with_server_at(10s, () => {
     reply = write_bytes("a", "{open("F", 4, route)}\n", 1s).bytes()
     expect summarize(reply) == usual_plan and reply.contains(today_at("09:01"))
   })
@@ -1654,7 +1652,7 @@ test "a route's times may have any offset, and the plan's are in UTC" with scena
 test "a position is before the departure time by its own time, and not by when it's taken"
     with scenarios {
   (time, arrival) = each(("08:58", "10:39 east"), ("09:00", "10:40 east"))
-  with_sharing(() => {
+  with_server_at(10s, () => {
     _ = send("a", open("F", 4, [stop("08:59", 0.0), stop("10:39", 14.0)]))
     expect end_of(send("a", position("08:30", -3.0))) == "10:33 east"
     expect end_of(send("a", position(time, 0.0))) == arrival
@@ -1663,7 +1661,7 @@ test "a position is before the departure time by its own time, and not by when i
 
 test "a flight that passes its new route's first waypoint early waits there until it next reports"
     with scenarios {
-  with_sharing(() => {
+  with_server_at(10s, () => {
     _ = send("a", open("F", 4, under_way()))
     _ = send("a", divert([stop("09:30", 1.4), stop("11:00", 14.0)]))
     expect send("a", position("09:00", 1.4)) == [
@@ -1673,7 +1671,7 @@ test "a flight that passes its new route's first waypoint early waits there unti
       "10:34-10:36 middle>east",
       "10:36-11:00 east",
     ]
-    expect report_late("a", "09:01", 1.54) == usual_plan
+    expect report("a", "09:01", 1.54, 10s) == usual_plan
   })
 }
 
@@ -1688,7 +1686,7 @@ test "a position from a stopover keeps a diversion's departure, but cuts a delay
     (delay(120), "09:01-10:24 middle, 10:24-10:26 middle>east, 10:26-11:55 east"),
   )
 
-  with_sharing(() => {
+  with_server_at(10s, () => {
     _ = send("a", open("F", 4, route))
     _ = send("a", position("09:00", 7.0))
     _ = send("a", news)
@@ -1698,7 +1696,7 @@ test "a position from a stopover keeps a diversion's departure, but cuts a delay
 
 test "a flight that's off its pace and turns between two positions is outbound until the next"
     with scenarios {
-  with_sharing(() => {
+  with_server_at(10s, () => {
     _ = send("a", open("F", 4, [stop("07:05", 0.0), stop("08:45", 14.0), stop("10:25", 0.0)]))
     expect end_of(send("a", position("08:25", 11.2))) == "10:25 west"
     expect end_of(send("a", position("08:59", 12.74))) == "10:48 west"
