@@ -1,3 +1,4 @@
+// These test matching.stet and departure.stet too, since a course is all that uses them.
 import random
 import ./earth { Point }
 import ./fixtures { along_equator, at, is_at, waypoint }
@@ -70,12 +71,12 @@ test "a position at the gate changes nothing until the flight is overdue" {
   expect delayed.is_at(107.0, 0.05) and delayed.expected.arrival() == at(230.0)
 }
 
-test "the airport reaches 10 km from the route's start" {
+test "the gate reaches 10 km from the route's start" {
   expect eastbound().seen_at(waypoint(60.0, 0.089)).expected.start_time() == at(100.0)
   expect eastbound().seen_at(waypoint(60.0, 0.091)).expected.start_time() == at(60.0)
 }
 
-test "a flight has departed from the very moment that it's due to" {
+test "a flight has started from the very moment that it's due to" {
   expect eastbound().delayed(30m, at(100.0) - 1us).expected.start_time() == at(130.0)
   expect eastbound().delayed(30m, at(100.0)).expected.start_time() == at(100.0)
 }
@@ -89,7 +90,7 @@ test "a delay holds a flight at its latest position, until the next one" {
   expect moving.expected.arrival() == at(230.0)
 }
 
-test "where a route passes a place twice, the time says which is meant" {
+test "where a route passes a place twice, the time says which is meant by a first position" {
   there_and_back = Course.new(along_equator([(0.0, 0.0), (50.0, 5.0), (100.0, 0.0)]))
   expect there_and_back.seen_at(waypoint(25.0, 2.0)).expected.arrival() == at(105.0)
   expect there_and_back.seen_at(waypoint(75.0, 2.0)).expected.arrival() == at(95.0)
@@ -171,7 +172,7 @@ test "a position that's on time moves nothing, wherever in a second it or a dive
   }
 }
 
-test "a flight that waits at its airport leaves when it was last said to, whatever came before" {
+test "a flight that waits at its gate leaves when it was last said to, whatever came before" {
   var rng = random.new(1)
   for _ in 0..300 {
     airport = Point.at(0.0, 0.0)
@@ -258,7 +259,7 @@ const winding_shapes: List<List<(F64, F64)>> = [
 
 // The route is anywhere on Earth. It's flown at 15 km a minute from minute 0, and may have many
 // waypoints between its corners.
-fn any_winding_route(edit rng: random.Rng, shape: [(F64, F64)]) -> Route {
+fn any_route_of_shape(edit rng: random.Rng, shape: [(F64, F64)]) -> Route {
   (east, north) = (rng.float() * 350.0 - 180.0, rng.float() * 120.0 - 60.0)
   corners = shape.map(((longitude, latitude)) => Point.at(north + latitude, east + longitude))
   pieces = rng.choice([1, 1, 3, 30]) else panic("no counts")
@@ -285,7 +286,7 @@ test "a flight is expected to fly the rest of its route, however it stops, slows
   var rng = random.new(1)
   shape = winding_shapes[each(0..winding_shapes.size)]
   for _ in 0..20 {
-    route = any_winding_route(edit rng, shape)
+    route = any_route_of_shape(edit rng, shape)
     var flown = rng.float() * 50.0
     var now = flown, course = Course.new(copy route)
     while at(flown) < route.arrival() {
@@ -308,7 +309,7 @@ test "a flight is expected to fly the rest of its route, however it stops, slows
 test "a flight that turns short, or is first matched to the wrong leg, is soon on the right one" {
   var rng = random.new(1)
   for _ in 0..200 {
-    route = any_winding_route(edit rng, winding_shapes[0])
+    route = any_route_of_shape(edit rng, winding_shapes[0])
     turn = (route.arrival() - route.start_time()).float_seconds() / 120.0
     (short, step) =
       (rng.float() * turn / 2.0, rng.choice([0.1, 0.3, 1.0, 3.0]) else panic("no steps"))
@@ -327,7 +328,7 @@ test "a flight that keeps to its schedule is never moved, even if it turns betwe
   var rng = random.new(1)
   shape = winding_shapes[each(0..winding_shapes.size)]
   for _ in 0..100 {
-    route = any_winding_route(edit rng, shape)
+    route = any_route_of_shape(edit rng, shape)
     longest = rng.choice([1.0, 10.0, 60.0]) else panic("no intervals")
     var course = Course.new(copy route), now = rng.float() * longest
     while at(now + 1.0) < route.arrival() {

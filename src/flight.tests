@@ -1,5 +1,5 @@
-// Flies three flights at random through crowded beams, and checks the rules in NOTES.md after every
-// step. The checks read the slots and measure distances themselves.
+// Tests flights against a real ledger, mostly on random routes and news, with no calls or messages.
+// The checks read the slots and measure distances themselves.
 import random
 import ./earth { Point }
 import ./fixtures { at, equator_beams, exactly, waypoint }
@@ -198,6 +198,8 @@ fn scores_of(told: Told, others: [Booking], now: Int, length: Int) -> (Score, Sc
   ((lost, joins), best_score(start, usable, length))
 }
 
+// Flies three flights at random through crowded beams, and checks the rules in NOTES.md after every
+// step.
 fn fly_at_random(network: Network, seed: Int) {
   var rng = random.new(u64(seed)), now = 100.0, flights: List<Flight?> = [none, none, none]
   for _ in 0..70 {
@@ -330,7 +332,7 @@ fn Told.accounts_for(self, minute: Int) -> Bool {
 }
 
 // Some of these routes have a hold or a stopover, and some return to where they began.
-fn any_winding_route(edit rng: random.Rng, now: F64) -> List<Waypoint> {
+fn any_waypoints_with_revisits(edit rng: random.Rng, now: F64) -> List<Waypoint> {
   var waypoints = any_waypoints(edit rng, now + 5.0)
   for _ in 0..rng.below(3) {
     last = waypoints[waypoints.size - 1]
@@ -346,14 +348,16 @@ test "no position ends a flight's service and warnings before its last delay in 
   network = equator_beams(longitudes, capacity)
   var rng = random.new(1), checked = 0
   for _ in 0..100 {
-    var now = 100.0, waypoints = any_winding_route(edit rng, now), promised: Moment? = none
+    var now = 100.0
+    var waypoints = any_waypoints_with_revisits(edit rng, now)
+    var promised: Moment? = none
     var flight = Flight.open(network, "held", exactly(1), Route.new(copy waypoints), at(now))
     for _ in 0..20 {
       now += rng.float() * 3.0
       was = flight.told(network).route
       match rng.below(8) {
         0 => {
-          waypoints = any_winding_route(edit rng, now)
+          waypoints = any_waypoints_with_revisits(edit rng, now)
           flight.revise(network, :diversion(copy waypoints), at(now))
           promised = none
         }
