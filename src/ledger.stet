@@ -6,7 +6,9 @@
 // than its own flight's booking calls for, however much other calls have left undone.
 part proofs/ledger
 
+import ./beam_minutes { BeamMinute, add_changes, has_minute, held_among, remove_each }
 import ./booking { Ask, Booking, Slot }
+import ./loads { Loads }
 import ./minutes { Minute }
 import ./network { BeamId, Capacity }
 import ./shares { Shares, nothing_on_an_unused_beam }
@@ -16,12 +18,12 @@ pub shared port Bookings = Ledger { open, booking, has_room, revise, change_ask,
 pub type Ledger {
   capacities: List<Capacity>,
   bookings: Map<Text, Booking> = Map(),  // These are in the order that their calls opened.
-  loads: Loads = Loads {},
+  loads: Loads = Loads.new(),
   shares: Shares = Shares.new(),
 
   // Where calls that ended left room that hasn't been shared yet. Many may end at once, as in a
   // shutdown, so each beam and minute is put off until a flight that holds it needs it done.
-  freed: Set<(BeamId, Int)> = Set(),
+  freed: Set<BeamMinute> = Set(),
   latest: ProofOnly<Int> = proof_only(0),  // The latest minute that any call has said has begun.
 }
   // No beam is overbooked in any minute.
@@ -67,10 +69,6 @@ pub type Ledger {
 
 spec fn booked(bookings: Map<Text, Booking>, beam: BeamId, minute: Int) -> Int {
   bookings.values().sum(booking => booking.units(beam, minute))
-}
-
-spec fn has_minute(places: Set<(BeamId, Int)>, minute: Int) -> Bool {
-  any beam: BeamId { places.has((beam, minute)) }
 }
 
 spec fn Ledger.holds(self, flight: Str, beam: BeamId, minute: Int) -> Bool {
@@ -232,7 +230,7 @@ fn Ledger.rebook(edit self, flight: Str, now: Minute, revised: Booking) {
   }
 
   was = @bookings[flight]
-  var changed = Set<(BeamId, Int)>()
+  var changed = Set<BeamMinute>()
   if not @shares.is_empty() { add_changes(edit changed, was, revised, now) }
   @loads.add(was, -1)
   @loads.add(revised, 1)
@@ -322,8 +320,8 @@ pub fn Ledger.close(edit self, flight: Str, now: Minute) {
 fn Ledger.forget_unused(edit self, ended: Booking) {
   claim never panics
   claim identical(self, Ledger { ..old self, freed: @freed })
-  claim every place: (BeamId, Int) {
-    if @freed.has(place) { (old @freed).has(place) }
+  claim every pair: BeamMinute {
+    if @freed.has(pair) { (old @freed).has(pair) }
   }
 
   proof unused_beams_have_no_shares(@shares, @loads, @bookings)
@@ -354,75 +352,9 @@ fn Ledger.share_freed(edit self, flight: Str, end: Int) {
   share_out(edit @shares, due, @capacities, @loads, proof_only(@bookings))
 }
 
-// Returns those of `places` that a booking holds, in its minutes before `end`.
-fn held_among(places: Set<(BeamId, Int)>, booking: Booking, end: Int) -> Set<(BeamId, Int)> {
-  claim never panics
-  claim every beam: BeamId, minute: Int {
-    result.has((beam, minute))
-      == (places.has((beam, minute)) and minute < end and booking.slot_at(minute).holds(beam))
-  }
-
-  var held = Set<(BeamId, Int)>()
-  for next in booking.start..min(booking.end(), end) {
-    invariant every beam: BeamId, minute: Int {
-      held.has((beam, minute)) == (minute < next and booking.slot_at(minute).holds(beam))
-    }
-
-    add_held(edit held, booking.slot_at(next), next)
-  }
-
-  held.retain_all(places)
-  held
-}
-
-// `Set.remove_all` would visit all of `places`, which may be millions.
-fn remove_each(edit places: Set<(BeamId, Int)>, removed: Set<(BeamId, Int)>) {
-  claim never panics
-  claim every place: (BeamId, Int) {
-    places.has(place) == ((old places).has(place) and not removed.has(place))
-  }
-
-  for place in removed { places.swap_remove(place) }
-}
-
-// Adds each beam and minute after `now` that two bookings of a flight use differently.
-fn add_changes(edit changed: Set<(BeamId, Int)>, was: Booking, revised: Booking, now: Minute) {
-  claim never panics
-  claim every beam: BeamId, minute: Int {
-    changed.has((beam, minute))
-      == ((old changed).has((beam, minute))
-        or (minute > now and was.differs_on(revised, beam, minute)))
-  }
-
-  for next in max(now + 1, min(was.start, revised.start))..max(was.end(), revised.end()) {
-    invariant every beam: BeamId, minute: Int {
-      changed.has((beam, minute))
-        == ((old changed).has((beam, minute))
-          or (now < minute < next and was.differs_on(revised, beam, minute)))
-    }
-
-    if was.slot_at(next) == revised.slot_at(next) { continue }
-    add_held(edit changed, was.slot_at(next), next)
-    add_held(edit changed, revised.slot_at(next), next)
-  }
-}
-
-fn add_held(edit changed: Set<(BeamId, Int)>, slot: Slot, minute: Int) {
-  claim every beam: BeamId, when: Int {
-    changed.has((beam, when))
-      == ((old changed).has((beam, when)) or (when == minute and slot.holds(beam)))
-  }
-
-  match slot {
-    :idle => {}
-    :on(beam) => changed.add((beam, minute))
-    :handover(from, to) => changed.extend([(from, minute), (to, minute)])
-  }
-}
-
 fn share_out(
   edit shares: Shares,
-  changed: Set<(BeamId, Int)>,
+  changed: Set<BeamMinute>,
   capacities: [Capacity],
   loads: Loads,
   bookings: ProofOnly<Map<Text, Booking>>,
@@ -468,52 +400,6 @@ fn share_out(
     proof if load == 0 { nothing_on_an_unused_beam(shares, beam, minute) }
     if load > 0 {
       shares.share(beam, minute, capacity_of(capacities, beam) - load)
-    }
-  }
-}
-
-// The units that are booked, by beam and minute. A load of 0 has no entry, so it takes no memory.
-type Loads { units: Map<(BeamId, Int), Capacity> = Map() }
-
-fn Loads.of(self, beam: BeamId, minute: Int) -> Capacity { @units.get((beam, minute)) else 0 }
-
-fn Loads.add_at(edit self, beam: BeamId, minute: Int, change: Int) {
-  proved require 0 <= @of(beam, minute) + change <= network.max_units
-  claim every other: BeamId, when: Int {
-    @of(other, when)
-      == (old self).of(other, when) + if other == beam and when == minute { change } else { 0 }
-  }
-
-  load = @of(beam, minute) + change
-  if load == 0 { @units.swap_remove((beam, minute)) } else { @units[(beam, minute)] = load }
-}
-
-// Adds what a booking holds to the loads, or takes it away if `sign` is -1.
-fn Loads.add(edit self, booking: Booking, sign: Int) {
-  proved require sign == 1 or sign == -1
-  proved require every beam: BeamId, minute: Int {
-    0 <= @of(beam, minute) + sign * booking.units(beam, minute) <= network.max_units
-  }
-
-  claim every beam: BeamId, minute: Int {
-    @of(beam, minute) == (old self).of(beam, minute) + sign * booking.units(beam, minute)
-  }
-
-  for next in booking.start..booking.end() {
-    invariant every beam: BeamId, minute: Int {
-      @of(beam, minute)
-        == (old self).of(beam, minute)
-          + if minute < next { sign * booking.units(beam, minute) } else { 0 }
-    }
-
-    change = sign * booking.ask_at(next).least
-    match booking.slot_at(next) {
-      :idle => {}
-      :on(beam) => @add_at(beam, next, change)
-      :handover(from, to) => {
-        @add_at(from, next, change)
-        if to != from { @add_at(to, next, change) }
-      }
     }
   }
 }

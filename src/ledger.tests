@@ -185,7 +185,7 @@ fn share_at_random(seed: Int) {
       }
     }
 
-    expect ledger.freed.all(place => ledger.loads.units.has(place))  // Nothing's left in memory.
+    expect ledger.freed.all(pair => ledger.loads.units.has(pair))  // Nothing's left in memory.
     expect ledger.bookings.size == plain.bookings.size and flights.all(flight => {
       (own, least) = (ledger.bookings[flight.name], plain.bookings[flight.name])
       own.slots == least.slots == flight.booking.slots
