@@ -4,7 +4,7 @@
 //
 // A call is reset if one request keeps the processor too long. So no method may do more sharing
 // than its own flight's booking calls for, however much other calls have left undone.
-part proofs/ledger
+part ledger_terms, proofs/ledger
 
 import ./beam_minutes { BeamMinute, add_changes, has_minute, held_among, remove_each }
 import ./booking { Ask, Booking, Slot }
@@ -67,23 +67,6 @@ pub type Ledger {
   claim every _, own in @bookings { own.start - 1 <= @latest }
   claim every method { @capacities == old @capacities }
 
-spec fn booked(bookings: Map<Text, Booking>, beam: BeamId, minute: Int) -> Int {
-  bookings.values().sum(booking => booking.units(beam, minute))
-}
-
-spec fn Ledger.holds(self, flight: Str, beam: BeamId, minute: Int) -> Bool {
-  @bookings.get(flight) is some(own) and own.slot_at(minute).holds(beam)
-}
-
-// Whether every beam is shared as it was, except in minutes that a flight held it or now does.
-spec fn Ledger.has_only_shared_for(self, flight: Str, was: Ledger) -> Bool {
-  every beam: BeamId, minute: Int {
-    was.holds(flight, beam, minute)
-      or @holds(flight, beam, minute)
-      or @shares.agrees_on(was.shares, beam, minute)
-  }
-}
-
 fn capacity_of(capacities: [Capacity], beam: BeamId) -> Capacity { capacities.get(beam) else 0 }
 
 pub fn Ledger.new(take capacities: List<Capacity>) -> Ledger { Ledger { capacities } }
@@ -95,14 +78,12 @@ pub fn Ledger.open(edit self, flight: Str, ask: Ask, start: Minute) -> Bool {
   claim never panics
   claim result == not (old @bookings).has(flight)
   claim if result { @bookings.get(flight) == Booking { ask, start } }
-  claim every other: Text {
-    (result and other == flight) or @bookings.get(other) == (old @bookings).get(other)
-  }
+  claim result or @bookings.get(flight) == (old @bookings).get(flight)
+  claim @keeps_other_bookings(flight, old self)
 
   // No other flight's units change.
   claim every other: Text, minute: Int {
-    (result and other == flight)
-      or @shares.extra_of(other, minute) == (old @shares).extra_of(other, minute)
+    (result and other == flight) or @keeps_units(other, minute, old self)
   }
 
   if @bookings.has(flight) { return false }
@@ -156,15 +137,8 @@ pub fn Ledger.revise(edit self, flight: Str, now: Minute, rest: [Slot]) -> Bool 
     (old @bookings).get(flight) is some(was) and @bookings.get(flight) == was.revised(now, rest)
   }
 
-  claim every other: Text {
-    other == flight or @bookings.get(other) == (old @bookings).get(other)
-  }
-
-  // No flight's units change in a minute that has begun.
-  claim every any_flight: Text, minute: Int {
-    minute > now
-      or @shares.extra_of(any_flight, minute) == (old @shares).extra_of(any_flight, minute)
-  }
+  claim @keeps_other_bookings(flight, old self)
+  claim @keeps_past_units(now, old self)
 
   was = @bookings.get(flight) else return false
   revised = was.revised(now, rest)
@@ -179,15 +153,8 @@ pub fn Ledger.change_ask(edit self, flight: Str, now: Minute, ask: Ask) {
   claim never panics
   claim @bookings.get(flight) == (old @bookings).get(flight)?.asking(now, ask)
   claim @has_only_shared_for(flight, old self)
-  claim every other: Text {
-    other == flight or @bookings.get(other) == (old @bookings).get(other)
-  }
-
-  // No flight's units change in a minute that has begun.
-  claim every any_flight: Text, minute: Int {
-    minute > now
-      or @shares.extra_of(any_flight, minute) == (old @shares).extra_of(any_flight, minute)
-  }
+  claim @keeps_other_bookings(flight, old self)
+  claim @keeps_past_units(now, old self)
 
   // Unless its least is larger, there's still room for it on every beam that it held.
   claim if (old @bookings).get(flight) is some(was) {
@@ -220,14 +187,8 @@ fn Ledger.rebook(edit self, flight: Str, now: Minute, revised: Booking) {
   claim never panics
   claim @bookings.get(flight) == revised
   claim @has_only_shared_for(flight, old self)
-  claim every other: Text {
-    other == flight or @bookings.get(other) == (old @bookings).get(other)
-  }
-
-  claim every any_flight: Text, minute: Int {
-    minute > now
-      or @shares.extra_of(any_flight, minute) == (old @shares).extra_of(any_flight, minute)
-  }
+  claim @keeps_other_bookings(flight, old self)
+  claim @keeps_past_units(now, old self)
 
   was = @bookings[flight]
   var changed = Set<BeamMinute>()
@@ -261,10 +222,7 @@ pub fn Ledger.units(edit self, flight: Str, now: Minute) -> List<Int>? {
   }
 
   // Asking changes no flight's units, except to share out what had been freed.
-  claim every any_flight: Text, minute: Int {
-    has_minute(old @freed, minute)
-      or @shares.extra_of(any_flight, minute) == (old @shares).extra_of(any_flight, minute)
-  }
+  claim every any_flight: Text { @keeps_units_unless_freed(any_flight, old self) }
 
   claim @has_only_shared_for(flight, old self)
 
@@ -280,16 +238,12 @@ pub fn Ledger.units(edit self, flight: Str, now: Minute) -> List<Int>? {
 pub fn Ledger.close(edit self, flight: Str, now: Minute) {
   claim never panics
   claim not @bookings.has(flight)
-  claim every other: Text {
-    other == flight or @bookings.get(other) == (old @bookings).get(other)
-  }
+  claim @keeps_other_bookings(flight, old self)
 
   // The others' units stay as they were, except to share out what had been freed earlier. What's
   // freed now is only in minutes that haven't begun.
-  claim every other: Text, minute: Int {
-    other == flight
-      or has_minute(old @freed, minute)
-      or @shares.extra_of(other, minute) == (old @shares).extra_of(other, minute)
+  claim every other: Text {
+    other == flight or @keeps_units_unless_freed(other, old self)
   }
 
   claim every beam: BeamId, minute: Int {
@@ -340,10 +294,7 @@ fn Ledger.share_freed(edit self, flight: Str, end: Int) {
       == ((old @freed).has((beam, minute)) and not (minute < end and @holds(flight, beam, minute)))
   }
 
-  claim every any_flight: Text, minute: Int {
-    has_minute(old @freed, minute)
-      or @shares.extra_of(any_flight, minute) == (old @shares).extra_of(any_flight, minute)
-  }
+  claim every any_flight: Text { @keeps_units_unless_freed(any_flight, old self) }
 
   if @freed.is_empty() { return }
   own = @bookings.get(flight) else return
