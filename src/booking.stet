@@ -55,8 +55,8 @@ pub spec fn Booking.slots_from(self, minute: Int) -> [Slot] {
 
 pub spec fn held_in(slots: [Slot]) -> Int { slots.count(slot => slot is not :idle) }
 
-// The units of a beam that this booking holds in a minute.
-pub fn Booking.units(self, beam: BeamId, minute: Int) -> Int {
+// How much of a beam this booking holds in a minute, which is its least or nothing.
+pub fn Booking.least_on(self, beam: BeamId, minute: Int) -> Int {
   if @slot_at(minute).holds(beam) { @ask_at(minute).least } else { 0 }
 }
 

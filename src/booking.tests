@@ -15,8 +15,8 @@ fn two_handovers() -> Booking {
 
 test "a handover holds the least in both beams" {
   booking = two_handovers()
-  expect [0, 1, 2].map(beam => booking.units(u16(beam), 11)) == [3, 3, 0]
-  expect booking.units(0, 9) == 0 and booking.units(2, 16) == 0
+  expect [0, 1, 2].map(beam => booking.least_on(u16(beam), 11)) == [3, 3, 0]
+  expect booking.least_on(0, 9) == 0 and booking.least_on(2, 16) == 0
 }
 
 test "a handover is settled once it has begun, and the one straight after it isn't" {
@@ -53,5 +53,5 @@ test "each minute keeps the ask that it had, through later asks and revisions" {
     .revised(10, [:on(0), :on(0), :on(0)])
     .asking(12, exactly(1))
     .revised(12, [:on(0)])
-  expect [10, 11, 12, 13, 14].map(minute => booking.units(0, minute)) == [3, 5, 5, 1, 0]
+  expect [10, 11, 12, 13, 14].map(minute => booking.least_on(0, minute)) == [3, 5, 5, 1, 0]
 }

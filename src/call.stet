@@ -87,11 +87,11 @@ pub fn Call.issue_plan(edit self, network: Network) -> Plan {
   // It has the ledger's units if the call gave a least, and otherwise none.
   claim @has_units == old @has_units
   claim if @has_units {
-    last Bookings.units(@flight.name, _) returned some(units) and units == @sent_units
+    last Bookings.refresh_units(@flight.name, _) returned some(units) and units == @sent_units
   }
 
   booking = @flight.booking()
-  if @has_units { @sent_units = @flight.units() }
+  if @has_units { @sent_units = @flight.refresh_units() }
   protocol.plan_of(network, booking, @sent_units, @flight.outages(network, booking))
 }
 
@@ -120,11 +120,12 @@ pub fn Call.send_updates(edit self, edit connection: listener.Connection, networ
 fn Call.check_units(edit self, edit connection: listener.Connection, network: Network) {
   spec was_sent = old @sent_units
   claim if succeeds {
-    (Call.issue_plan called) == any Bookings.units(_, _) returned some(units) { units != was_sent }
+    (Call.issue_plan called)
+      == any Bookings.refresh_units(_, _) returned some(units) { units != was_sent }
   }
 
   claim if succeeds {
-    after Call.is_due_a_check(_) returned true { Bookings.units(@flight.name, _) called }
+    after Call.is_due_a_check(_) returned true { Bookings.refresh_units(@flight.name, _) called }
   }
 
   claim Call.issue_plan called or @sent_units == was_sent
@@ -133,7 +134,9 @@ fn Call.check_units(edit self, edit connection: listener.Connection, network: Ne
   now = Clock.now()
   @checked_in = minutes.containing(now)
   @flight.keep_time(now)
-  if @flight.units() != @sent_units { connection.send(Reply.update(@issue_plan(network)).line()) }
+  if @flight.refresh_units() != @sent_units {
+    connection.send(Reply.update(@issue_plan(network)).line())
+  }
 }
 
 // Turns the failures of `work` into the protocol's refusals.

@@ -282,9 +282,10 @@ pub fn Flight.booking(self) -> Booking {
   Bookings.booking(@name) else panic("a Flight is in the ledger")
 }
 
-// Returns the units that the flight has in each slot of its booking.
-pub fn Flight.units(self) -> List<Int> {
-  Bookings.units(@name, @minute()) else panic("a Flight is in the ledger")
+// Has the ledger share out what's been freed of the flight's beams, and move its share on to the
+// current minute. Returns the units that it then has in each slot of its booking.
+pub fn Flight.refresh_units(self) -> List<Int> {
+  Bookings.refresh_units(@name, @minute()) else panic("a Flight is in the ledger")
 }
 
 // Returns the outages that the flight has with this booking, from the current minute on.

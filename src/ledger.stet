@@ -13,7 +13,15 @@ import ./minutes { Minute }
 import ./network { BeamId, Capacity }
 import ./shares { Shares, nothing_on_an_unused_beam }
 
-pub shared port Bookings = Ledger { open, booking, has_room, revise, change_ask, units, close }
+pub shared port Bookings = Ledger {
+  open,
+  booking,
+  has_room,
+  revise,
+  change_ask,
+  refresh_units,
+  close,
+}
 
 pub type Ledger {
   capacities: List<Capacity>,
@@ -97,11 +105,11 @@ pub fn Ledger.open(edit self, flight: Str, ask: Ask, start: Minute) -> Bool {
 pub fn Ledger.has_room(self, flight: Str, beam: BeamId, minute: Int) -> Bool {
   claim result
     == (@bookings.get(flight) is some(own)
-      and booked(@bookings, beam, minute) - own.units(beam, minute) + own.ask_at(minute).least
+      and booked(@bookings, beam, minute) - own.least_on(beam, minute) + own.ask_at(minute).least
         <= capacity_of(@capacities, beam))
 
   own = @bookings.get(flight) else return false
-  @loads.of(beam, minute) - own.units(beam, minute) + own.ask_at(minute).least
+  @loads.of(beam, minute) - own.least_on(beam, minute) + own.ask_at(minute).least
     <= capacity_of(@capacities, beam)
 }
 
@@ -201,8 +209,10 @@ fn Ledger.rebook(edit self, flight: Str, now: Minute, revised: Booking) {
   share_out(edit @shares, changed, @capacities, @loads, proof_only(@bookings))
 }
 
-// Returns the units that a flight has in each slot of its booking, or none if it isn't open.
-pub fn Ledger.units(edit self, flight: Str, now: Minute) -> List<Int>? {
+// Brings a flight's share up to date: it shares out what ended calls have freed of that flight's
+// beams, which may raise other flights' units too, and then records that `now` has begun for it.
+// Returns the units that it has in each slot of its booking, or none if it isn't open.
+pub fn Ledger.refresh_units(edit self, flight: Str, now: Minute) -> List<Int>? {
   claim never panics
   claim identical(@bookings, old @bookings)
   claim every beam: BeamId, minute: Int {
@@ -221,7 +231,7 @@ pub fn Ledger.units(edit self, flight: Str, now: Minute) -> List<Int>? {
     }
   }
 
-  // Asking changes no flight's units, except to share out what had been freed.
+  // It changes no flight's units, except to share out what had been freed.
   claim every any_flight: Text { @keeps_units_unless_freed(any_flight, old self) }
 
   claim @has_only_shared_for(flight, old self)
@@ -270,7 +280,7 @@ pub fn Ledger.close(edit self, flight: Str, now: Minute) {
   @forget_unused(was)
 }
 
-// A beam that an ended flight has left empty has nothing to share, and no flight would ever ask.
+// A beam that an ended flight has left empty has nothing to share, and no flight would refresh it.
 fn Ledger.forget_unused(edit self, ended: Booking) {
   claim never panics
   claim identical(self, Ledger { ..old self, freed: @freed })

@@ -36,7 +36,7 @@ test "closing a flight frees even a handover under way, and leaves nothing in me
   expect not ledger.has_room("b", 1, 3)
 
   ledger.close("a", 2)
-  expect ledger.has_room("b", 1, 3) and ledger.loads.units.is_empty()
+  expect ledger.has_room("b", 1, 3) and ledger.loads.leasts.is_empty()
 }
 
 test "a beam or a flight that doesn't exist has no room" {
@@ -55,21 +55,21 @@ test "a flight's end goes to the others from the next minute, though nobody asks
   for flight in ["a", "b", "c"] { ledger.park(flight, 0) }
   ledger.close("b", 1)
   ledger.close("c", 3)
-  expect ledger.units("a", 9) == [2, 3, 3, 6]
-  expect ledger.units("b", 9) is none
+  expect ledger.refresh_units("a", 9) == [2, 3, 3, 6]
+  expect ledger.refresh_units("b", 9) is none
 }
 
 test "after the clock is set back, past units only give way to a least that needs them" {
   var ledger = Ledger.new([6])
   for flight in ["a", "b"] { ledger.park(flight, 0) }
-  expect ledger.units("a", 3) == [3, 3, 3, 3]
+  expect ledger.refresh_units("a", 3) == [3, 3, 3, 3]
   ledger.close("b", 0)
-  expect ledger.units("a", 3) == [3, 3, 3, 6]
+  expect ledger.refresh_units("a", 3) == [3, 3, 3, 6]
 
   ledger.park("c", 0, least: 3)
-  expect ledger.units("a", 3) == [3, 3, 3, 3]
+  expect ledger.refresh_units("a", 3) == [3, 3, 3, 3]
   ledger.park("d", 2, least: 2)
-  expect ledger.units("a", 3) == [3, 3, 1, 1]
+  expect ledger.refresh_units("a", 3) == [3, 3, 1, 1]
 }
 
 test "a new ask leaves the past as it was, and closing frees each minute's own least" {
@@ -77,10 +77,11 @@ test "a new ask leaves the past as it was, and closing frees each minute's own l
   for flight in ["a", "b"] { ledger.park(flight, 0) }
   ledger.change_ask("a", 2, exactly(5))
   expect ledger.revise("a", 2, [:on(0), :on(0)])
-  expect ledger.units("a", 2) == [3, 3, 5, 5] and ledger.units("b", 2) == [3, 3, 1, 1]
+  expect ledger.refresh_units("a", 2) == [3, 3, 5, 5]
+    and ledger.refresh_units("b", 2) == [3, 3, 1, 1]
 
   for flight in ["a", "b"] { ledger.close(flight, 2) }
-  expect ledger.loads.units.is_empty()
+  expect ledger.loads.leasts.is_empty()
 }
 
 test "a flight that begins to share doesn't hold up what was freed in minutes that have begun" {
@@ -89,7 +90,7 @@ test "a flight that begins to share doesn't hold up what was freed in minutes th
   for flight in ["a", "b"] { ledger.park(flight, 0) }
   ledger.close("b", 1)
   ledger.change_ask("exact", 3, Ask { least: 1, demand: 6 })
-  expect ledger.units("a", 3) == [2, 4, 4, 6]
+  expect ledger.refresh_units("a", 3) == [2, 4, 4, 6]
 }
 
 test "after the clock is set back, a minute is shared again by the asks that it had" {
@@ -97,9 +98,10 @@ test "after the clock is set back, a minute is shared again by the asks that it 
   ledger.park("a", 0)
   ledger.change_ask("a", 2, exactly(1))
   expect ledger.revise("a", 2, [:on(0), :on(0)])
-  expect ledger.units("a", 2) == [6, 6, 1, 1]
+  expect ledger.refresh_units("a", 2) == [6, 6, 1, 1]
   ledger.park("b", 0)
-  expect ledger.units("a", 2) == [3, 3, 1, 1] and ledger.units("b", 0) == [3, 3, 5, 5]
+  expect ledger.refresh_units("a", 2) == [3, 3, 1, 1]
+    and ledger.refresh_units("b", 0) == [3, 3, 5, 5]
 }
 
 // The model's flight. It's given its units as each minute begins, and they're never changed. Each
@@ -167,7 +169,7 @@ fn share_at_random(seed: Int) {
       }
       2 | 3 => {
         booking = flights[who].booking
-        expect ledger.units(name, now)
+        expect ledger.refresh_units(name, now)
           == List.filled_by(booking.slots.size, i => modeled_units(flights, who, booking.start + i))
       }
       4 => {
@@ -185,7 +187,7 @@ fn share_at_random(seed: Int) {
       }
     }
 
-    expect ledger.freed.all(pair => ledger.loads.units.has(pair))  // Nothing's left in memory.
+    expect ledger.freed.all(pair => ledger.loads.leasts.has(pair))  // Nothing's left in memory.
     expect ledger.bookings.size == plain.bookings.size and flights.all(flight => {
       (own, least) = (ledger.bookings[flight.name], plain.bookings[flight.name])
       own.slots == least.slots == flight.booking.slots

@@ -2,7 +2,7 @@
 part of ledger
 
 spec fn booked(bookings: Map<Text, Booking>, beam: BeamId, minute: Int) -> Int {
-  bookings.values().sum(booking => booking.units(beam, minute))
+  bookings.values().sum(booking => booking.least_on(beam, minute))
 }
 
 spec fn Ledger.holds(self, flight: Str, beam: BeamId, minute: Int) -> Bool {

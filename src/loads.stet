@@ -4,11 +4,11 @@ import ./booking { Booking }
 import ./network { BeamId, Capacity }
 
 // A load of 0 has no entry, so it takes no memory.
-pub type Loads { pub readonly units: Map<BeamMinute, Capacity> }
+pub type Loads { pub readonly leasts: Map<BeamMinute, Capacity> }
 
-pub fn Loads.new() -> Loads { Loads { units: Map() } }
+pub fn Loads.new() -> Loads { Loads { leasts: Map() } }
 
-pub fn Loads.of(self, beam: BeamId, minute: Int) -> Capacity { @units.get((beam, minute)) else 0 }
+pub fn Loads.of(self, beam: BeamId, minute: Int) -> Capacity { @leasts.get((beam, minute)) else 0 }
 
 fn Loads.add_at(edit self, beam: BeamId, minute: Int, change: Int) {
   proved require 0 <= @of(beam, minute) + change <= network.max_units
@@ -18,25 +18,25 @@ fn Loads.add_at(edit self, beam: BeamId, minute: Int, change: Int) {
   }
 
   load = @of(beam, minute) + change
-  if load == 0 { @units.swap_remove((beam, minute)) } else { @units[(beam, minute)] = load }
+  if load == 0 { @leasts.swap_remove((beam, minute)) } else { @leasts[(beam, minute)] = load }
 }
 
 // Adds what a booking holds to the loads, or takes it away if `sign` is -1.
 pub fn Loads.add(edit self, booking: Booking, sign: Int) {
   proved require sign == 1 or sign == -1
   proved require every beam: BeamId, minute: Int {
-    0 <= @of(beam, minute) + sign * booking.units(beam, minute) <= network.max_units
+    0 <= @of(beam, minute) + sign * booking.least_on(beam, minute) <= network.max_units
   }
 
   claim every beam: BeamId, minute: Int {
-    @of(beam, minute) == (old self).of(beam, minute) + sign * booking.units(beam, minute)
+    @of(beam, minute) == (old self).of(beam, minute) + sign * booking.least_on(beam, minute)
   }
 
   for next in booking.start..booking.end() {
     invariant every beam: BeamId, minute: Int {
       @of(beam, minute)
         == (old self).of(beam, minute)
-          + if minute < next { sign * booking.units(beam, minute) } else { 0 }
+          + if minute < next { sign * booking.least_on(beam, minute) } else { 0 }
     }
 
     change = sign * booking.ask_at(next).least
