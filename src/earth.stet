@@ -49,16 +49,17 @@ pub fn Point.fraction_nearest(self, other: Point, place: Point) -> F64? {
   if place.km_to(self) <= place.km_to(other) { 0.0 } else { 1.0 }
 }
 
-// A great circle, and one of the two ways round it.
-pub type Way { axis: Vec3<F64> }
+// A great circle, and which of its two directions is meant.
+pub type Direction { axis: Vec3<F64> }
 
 // Returns none if they're the same place.
-pub fn Point.way_to(self, other: Point) -> Way? {
-  Way { axis: try @vector.cross(other.vector).normalize() }
+pub fn Point.direction_to(self, other: Point) -> Direction? {
+  Direction { axis: try @vector.cross(other.vector).normalize() }
 }
 
-// The cosine of the angle at which two ways cross. It's 1 if they're the same, and -1 if opposite.
-pub fn Way.agreement(self, other: Way) -> F64 { @axis.dot(other.axis) }
+// The cosine of the angle at which two directions cross. It's 1 if they're the same, and -1 if
+// opposite.
+pub fn Direction.agreement(self, other: Direction) -> F64 { @axis.dot(other.axis) }
 
 // A circle this small is less than a hemisphere. So it holds the whole of the great circle between
 // any two places that it holds, which is what lets a path be judged by its corners.

@@ -3,7 +3,7 @@
 // A *place* is where a leg comes nearest to the position. A route that doubles back goes by the
 // same ground more than once, and each of those is a *pass*. The flight's earlier positions choose
 // the pass, and then distance and the schedule choose among the places on it.
-import ./earth { Point, Way }
+import ./earth { Point, Direction }
 import ./route { Route, Waypoint }
 
 // Being a minute off schedule counts as this far off the route. That's far below a flight's speed,
@@ -30,7 +30,7 @@ const min_move_km = 10.0
 // A leg passes a position too if it's at most this much farther off than the one that's due.
 const same_place_km = 25.0
 
-// These are cosines. A leg goes the way that a flight has moved if it's within 60 degrees of that,
+// These are cosines. A leg agrees with a flight's move if their directions are within 60 degrees,
 // and one that's within about 25 degrees of the best is as good.
 const min_agreement = 0.5
 const agreement_margin = 0.1
@@ -70,7 +70,7 @@ pub fn Match.shares_pass(self, point: Point, km_flown: F64) -> Bool {
 fn choose_pass(places: [Place], report: Waypoint, track: Track, last: Waypoint) -> List<Place> {
   scheduled = best_match(places, report)
 
-  // Two positions with a turn between them don't show the way.
+  // Two positions with a turn between them don't show its direction.
   if scheduled.next > track.next and has_kept_pace(last, report, scheduled) { return copy places }
   track.pass_among(places, scheduled, report.point)
 }
@@ -97,8 +97,8 @@ fn is_in_hold(route: Route, place: Place, report: Waypoint) -> Bool {
 data Place {
   next: Size,  // The index of the waypoint that ends the leg.
   due: Waypoint,
-  km_flown: F64,  // How far along the route it is.
-  way: Way?,      // A hold goes no way.
+  km_flown: F64,          // How far along the route it is.
+  direction: Direction?,  // A hold has none.
 }
 
 fn Place.km_to(self, point: Point) -> F64 { @due.point.km_to(point) }
@@ -117,8 +117,9 @@ fn places_on(route: Route, report: Waypoint) -> List<Place> {
 
     // The end of a leg is left to the following one, so that the flight isn't sent back to it.
     if next == route.waypoints.size - 1 or due.time < to.time {
-      way = if is_hold(from, to) { none } else { from.point.way_to(to.point) }
-      places.push(Place { next, due, km_flown: km_before + from.point.km_to(due.point), way })
+      direction = if is_hold(from, to) { none } else { from.point.direction_to(to.point) }
+      km_flown = km_before + from.point.km_to(due.point)
+      places.push(Place { next, due, km_flown, direction })
     }
 
     km_before += from.point.km_to(to.point)
@@ -181,7 +182,7 @@ pub fn Track.at_start(route: Route) -> Track {
 }
 
 // `seen` is the point of the route that the flight is nearest to, on any leg. Moves are measured
-// between those, so that straying to one side of the route, or beyond its end, shows no way.
+// between those, so that straying to one side of the route, or beyond its end, shows no direction.
 fn Track.after(was: Track?, place: Place, seen: Point) -> Track {
   if was is some(track)
       and place.shares_pass(track.since, track.km_flown)
@@ -217,17 +218,17 @@ fn Track.pass_among(self, places: [Place], scheduled: Place, point: Point) -> Li
 
 // Returns the places that a flight could be at, given how it has moved.
 fn Track.allowed(self, near: [Place], seen: Point) -> List<Place> {
-  is_holding = near.any(place => place.next == @next and place.way is none)
+  is_holding = near.any(place => place.next == @next and place.direction is none)
   if is_holding or not @has_left(seen) { return copy near }
 
   ahead = near.filter(place => @leads_to(place, seen))
   if not ahead.is_empty() { return ahead }
 
-  // If no leg goes its way, any will do that doesn't go against it.
-  way = @since.way_to(seen) else return copy near
-  best = near.map(place => place.agreement(way)).max() else panic("a place is near")
+  // If no leg agrees with its move, any will do that doesn't go against it.
+  moved = @since.direction_to(seen) else return copy near
+  best = near.map(place => place.agreement(moved)).max() else panic("a place is near")
   least = if best >= min_agreement { best - agreement_margin } else { -min_agreement }
-  near.filter(place => place.agreement(way) >= least)
+  near.filter(place => place.agreement(moved) >= least)
 }
 
-fn Place.agreement(self, way: Way) -> F64 { @way?.agreement(way) else 0.0 }
+fn Place.agreement(self, moved: Direction) -> F64 { @direction?.agreement(moved) else 0.0 }
