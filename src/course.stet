@@ -90,6 +90,15 @@ pub fn Course.diverted(self, waypoints: [Waypoint], now: Moment) -> Course {
 
 // A position shows that the flight is waiting to set out, is in a hold, or is flying on.
 pub fn Course.seen_at(self, report: Waypoint) -> Course {
+  claim if succeeds and @departure is some(departure) and departure.is_awaited(report) {
+    result.stays_until(departure, report.point)
+  }
+
+  // A flight that has started stays started.
+  claim if succeeds {
+    result.expected.start_time() <= max(@expected.start_time(), report.time)
+  }
+
   // Until its departure time, a position from its gate puts a flight there, whatever came before.
   if @departure is some(departure) and departure.is_awaited(report) {
     return @waiting_to_fly(departure.route, report)

@@ -277,6 +277,13 @@ pub fn Ledger.close(edit self, flight: Str, now: Minute) {
   }
 
   @bookings.retain((name, _) => name != flight)
+
+  // Only this flight's booking has left the sums, as it has left the loads.
+  prove every beam: BeamId, minute: Int {
+    booked(@bookings, beam, minute)
+      == booked(old @bookings, beam, minute) - was.least_on(beam, minute)
+  }
+
   @forget_unused(was)
 }
 
